@@ -1,0 +1,42 @@
+// Parses the lines that a script feeds to its writer.
+
+pub type Increment = Int where it >= 0
+
+pub type Action = count(Increment)
+
+pub data Event { step: Text, label: Text, action: Action }
+
+pub table Problem | message: Str {
+  not_utf8        | "the line isn't UTF-8"
+  unknown_form    | "expected count STEP LABEL [N]"
+  bad_name        | "a step or a label can't start with ( or hold a space or a control character"
+  bad_count       | "N has to be a whole number from 0 to 9223372036854775807"
+  unfinished      | "the last line has no newline, so it may have been cut short"
+}
+
+// Returns none for a blank line.
+pub fn parse(line: [u8]) -> Event? {
+  text = line.utf8() else fail Problem.not_utf8
+  words = text.words().list()
+  if words.is_empty() { return none }
+
+  [verb, step, label, ..] = words else fail Problem.unknown_form
+  action = parse_action(verb, words[3..])
+  if not is_name(step) or not is_name(label) { fail Problem.bad_name }
+  Event { step, label, action }
+}
+
+fn parse_action(verb: Str, operands: [Str]) -> Action {
+  match (verb, operands) {
+    ("count", []) => :count(1)
+    ("count", [number]) => :count(parse_increment(number) else fail Problem.bad_count)
+    else => fail Problem.unknown_form
+  }
+}
+
+fn parse_increment(word: Str) -> Increment? { Increment.of(try word.parse_digits(10)) }
+
+// Reports put their own rows' names in parentheses, so no label can pass for one of those.
+fn is_name(word: Str) -> Bool {
+  not word.starts_with("(") and word.chars.all(c => not c.is_space() and not c.is_unsafe_to_print())
+}

@@ -1,0 +1,32 @@
+fn pix(action: Action) -> Event { Event { step: "signup", label: "pix", action } }
+
+test "a count is 1 unless the line gives another" {
+  expect parse("count signup pix") == pix(:count(1))
+  expect parse(" count\tsignup  pix 25\r") == pix(:count(25))
+  expect parse("count signup pix 0") == pix(:count(0))
+  expect parse("count signup pix 9223372036854775807") == pix(:count(Int.max_value()))
+}
+
+test "a blank line is no event" { expect parse(each("", " \t")) is none }
+
+test "names may be in any language" {
+  expect parse("count confirmação cartão")
+    == Event { step: "confirmação", label: "cartão", action: :count(1) }
+}
+
+test "a count can't go down, or be too large" {
+  number = each("-1", "+1", "1.5", "1e3", "x", "9223372036854775808", "99999999999999999999")
+  expect parse("count signup pix {number}") fails Problem.bad_count
+}
+
+test "a name can't pass for a report's own row, or disturb a terminal" {
+  name = each("(overflow)", "(all)", "a\u{1b}[2J", "a\u{a0}b", "a\u{202e}b")
+  expect parse("count signup {name}") fails Problem.bad_name
+  expect parse("count {name} pix") fails Problem.bad_name
+}
+
+test "other lines are refused" {
+  line = each("count", "count signup", "count signup pix 1 2", "add signup pix")
+  expect parse(line) fails Problem.unknown_form
+  expect parse(concat(["count signup ", [0xe3]])) fails Problem.not_utf8
+}
