@@ -1,0 +1,66 @@
+// The record command: it reads a script's lines from standard input, and writes them to its file.
+import io
+import system
+import ./events
+import ./recorder { Recorder }
+import ./store
+import ./writer_files { Writer }
+
+type Session {
+  writer: Writer,
+  recorder: Recorder = Recorder(),
+  line_number: Int = 0,
+  has_refused: Bool = false,
+}
+
+// Records until the input ends. Returns false if it refused any line.
+pub fn run(path: Path) -> Bool {
+  opened = store.open_to_edit(path)
+  var session = Session { writer: Writer.start(opened.writers) }
+  var unfinished = List<u8>()
+  while io.read_stdin_chunk() is some(chunk) {
+    (lines, rest) = chunk.cut_last('\n')
+    unfinished.extend(lines)
+    if rest is some(next_line) {
+      session.record(unfinished)
+      unfinished = copy next_line
+    }
+  }
+
+  // A script that was killed while writing "count a b 125" may have left "count a b 12".
+  if not unfinished.trim().is_empty() {
+    session.line_number += 1
+    session.refuse(:unfinished)
+  }
+
+  Session { writer, has_refused, .. } = take session
+  writer.finish()
+  not has_refused
+}
+
+// The lines that arrive together are written together, before more are waited for.
+fn Session.record(edit self, lines: [u8]) {
+  for line in lines.split('\n') {
+    @line_number += 1
+    event = events.parse(line) catch problem {
+      @refuse(problem)
+      continue
+    }
+
+    @recorder.apply(event else continue)
+  }
+
+  @writer.append(@recorder.take_batch())
+}
+
+fn Session.refuse(edit self, problem: events.Problem) {
+  Log.line("counters: line {@line_number}: {system.unquoted_line(problem.message)}")
+  @has_refused = true
+}
+
+// Reads and drops the rest of the input. Closing it instead would kill the script with SIGPIPE, and
+// a full disk here shouldn't stop somebody's sign-up.
+pub fn discard_input() {
+  if Terminal.is_terminal(:input) { return }
+  while io.read_stdin_chunk() is not none {}
+}

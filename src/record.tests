@@ -1,0 +1,57 @@
+import server/scenarios {
+  CommandResult, read_file, run_command, set_disk_fault, start_command, wait,
+}
+import ./scenes { feed, record, start_writer, with_store, writers_files }
+
+with scenarios
+
+test "each writer has a file of its own, with a line for each batch" {
+  with_store(() => {
+    writer = start_writer("count signup pix\ncount signup pix 2\n")
+    feed(writer, "count signup pix 4\n")
+    [name] = writers_files() else panic("expected one file")
+    text = read_file("s/writers/{name}") else panic("it was listed")
+    expect text.lines().map(line => copy line[9..]) == [
+      `{"added":{"amounts":[[{"step":"signup","label":"pix"},"3"]]}}`,
+      `{"added":{"amounts":[[{"step":"signup","label":"pix"},"4"]]}}`,
+    ]
+
+    record("count signup pix\n")
+    expect writers_files().size == 2
+  })
+}
+
+test "a wrong line is named by its number" {
+  with_store(() => {
+    expect run_command("record s", input: "\ncount signup pix -1\ncount signup pix 1")
+      == CommandResult {
+        exit_code: 1,
+        stderr: """
+          counters: line 2: N has to be a whole number from 0 to 9223372036854775807
+          counters: line 3: the last line has no newline, so it may have been cut short
+
+          """,
+      }
+  })
+}
+
+test "a writer needs a store" {
+  with_store(() => {
+    expect run_command("record typo")
+      == CommandResult { exit_code: 3, stderr: "counters: \"typo\": no such file or folder\n" }
+    expect run_command("record s/writers").stderr.contains("isn't a store")
+  })
+}
+
+test "a writer that can't write says so at once, but keeps the script's pipe open" {
+  with_store(() => {
+    writer = start_writer("count signup pix\n")
+    set_disk_fault(:full)
+    feed(writer, "count signup pix\n")
+    expect writer.stderr().contains("full")
+    expect writer.exit_code() is none
+
+    writer.close_input()
+    expect writer.wait_for_exit(1s) == 3
+  })
+}

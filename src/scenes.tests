@@ -1,0 +1,31 @@
+// Helpers for the tests that run the real main on a simulated machine.
+import io
+import server/scenarios { CommandResult, HostProcess, main_host, run_command, start_command, wait }
+import ./main
+
+// Runs a scene on a machine that has an empty store in the folder s.
+pub fn with_store(scene: fn()) {
+  scenarios.run(main.main, autostart: false, () => {
+    expect run_command("init s") == CommandResult {}
+    scene()
+  })
+}
+
+// Runs a writer to its end.
+pub fn record(lines: Str) {
+  expect run_command("record s", input: lines) == CommandResult {}
+}
+
+// Starts a writer, and returns once it has written these lines and is waiting for more.
+pub fn start_writer(lines: Str) -> HostProcess {
+  writer = start_command("record s")
+  feed(writer, lines)
+  writer
+}
+
+pub fn feed(writer: HostProcess, lines: Str) {
+  writer.type_text(lines)
+  wait(1s)
+}
+
+pub fn writers_files() -> List<Text> { main_host().run_function(() => io.list_names("s/writers")) }
