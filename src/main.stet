@@ -1,11 +1,15 @@
 import cli
+import io
 import ./record
+import ./report
+import ./snapshot
 import ./store
 
 // Collects counts and timings from short-lived scripts in the folder STORE.
 type Command =
   | init(store: cli.File)    // make a store
   | record(store: cli.File)  // record the lines on standard input, until it ends
+  | report(store: cli.File)  // print the figures
 
 Command is cli.Cli
 
@@ -19,7 +23,18 @@ fn run(command: Command) -> u8 {
       0
     }
     :record(folder) => if record.run(folder.path()) { 0 } else { exit_partial }
+    :report(folder) => {
+      seen = snapshot.read(folder.path())
+      io.with_stdout(add => add(report.to_text(report.by_step(seen.tally))))
+      warn_of(seen.damaged)
+    }
   }
+}
+
+// Returns the exit code.
+fn warn_of(damaged: [Text]) -> u8 {
+  for file in damaged { Log.line("counters: left out the damaged lines of {file}") }
+  if damaged.is_empty() { 0 } else { exit_partial }
 }
 
 fn main() -> u8 {

@@ -29,3 +29,22 @@ pub fn feed(writer: HostProcess, lines: Str) {
 }
 
 pub fn writers_files() -> List<Text> { main_host().run_function(() => io.list_names("s/writers")) }
+
+// Returns the report's rows, without their padding or the heading.
+pub fn report() -> List<Text> {
+  result = run_command("report s")
+  expect result.exit_code == 0 and result.stderr == ""
+  rows_of(result.stdout)
+}
+
+pub fn rows_of(text: Str) -> List<Text> {
+  text.lines()[1..].map(line => line.words().list().join(" "))
+}
+
+// Returns the count of all the labels of the step "signup".
+pub fn signups() -> Int { signups_in(report()) }
+
+pub fn signups_in(rows: [Text]) -> Int {
+  row = rows.first_where(row => row.starts_with("signup (all) ")) else return 0
+  row.words().get(2)?.to_int() else panic("the third column is the count")
+}

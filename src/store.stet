@@ -30,10 +30,28 @@ pub fn create(path: Path) {
 
 pub fn open_to_edit(path: Path) -> Store { open(io.Folder.open_to_edit(path)) }
 
+pub fn open_to_read(path: Path) -> Store { open(io.Folder.open_to_read(path)) }
+
 fn open(take folder: io.Folder) -> Store {
   if not folder.exists(writers_name) { fail Problem.not_a_store(folder.name) }
   writers = folder.subfolder(writers_name)
   Store { folder, writers }
+}
+
+// A total that's missing or damaged is a failure. Taking it for zero would make every figure fall.
+pub fn Store.load_total(self) -> Total { load<Total>(@folder, total_name) }
+
+fn load<T: Json + Owned>(folder: io.Folder, name: Str) -> T {
+  contents = folder.read(name)
+  body = checksums.unseal(name, contents.trim_end())
+    else fail Problem.unreadable(folder.name_of(name), "it's damaged")
+
+  decode<T>(folder, name, body)
+}
+
+// Reads a line whose checksum is right. So if this fails, it's likely from a newer version.
+pub fn decode<T: Json + Owned>(folder: io.Folder, name: Str, body: [u8]) -> T {
+  json.decode_saved<T>(body) catch e { fail Problem.unreadable(folder.name_of(name), "{e}") }
 }
 
 fn save<T: Json>(folder: io.Folder, name: Str, value: T) {

@@ -5,7 +5,9 @@ import io
 import json { Json }
 import uuid
 import ./checksums
+import ./store
 import ./tally { Tally }
+import ./total { Files, WriterFile }
 
 const draft_suffix = ".new"
 const log_suffix = ".log"
@@ -34,3 +36,56 @@ pub fn Writer.append(self, batch: Batch) {
 
 // Makes every batch outlast a power cut too.
 pub fn Writer.finish(take self) { @file.sync() }
+
+// `damaged` has the path of each file in which a line failed its checksum.
+pub data Scan { files: Files = Map(), damaged: List<Text> = [] }
+
+// Reads every writer's file, without holding any writer up.
+pub fn scan(folder: io.Folder) -> Scan {
+  var found = Scan {}
+  for name in list_logs(folder) {
+    file = folder.open(name)
+
+    // The lock is tried first, so that a writer that's found dead has nothing left to write.
+    is_alive = is_locked(file)
+    contents = file.read_all()
+
+    // Otherwise a power cut could take back what the caller is about to show.
+    file.sync()
+
+    var tally = Tally()
+    for line in whole_lines(contents) {
+      body = checksums.unseal(name, line) else {
+        found.damaged.push_unique(folder.name_of(name))
+        continue
+      }
+
+      tally.add_all(store.decode<Batch>(folder, name, body).added)
+    }
+
+    found.files[name] = WriterFile { is_alive, tally }
+  }
+
+  found
+}
+
+fn list_logs(folder: io.Folder) -> List<Text> {
+  folder.list_names().filter(name => is_named(name, log_suffix))
+}
+
+// Whatever else is in the folder isn't ours to read or remove.
+fn is_named(name: Str, suffix: Str) -> Bool {
+  name.strip_suffix(suffix) is some(id) and uuid.parse(id) is not none
+}
+
+// This asks for a shared lock, so that two readers can't take each other for the writer.
+fn is_locked(file: io.File) -> Bool {
+  file.lock(wait: 0s, shared: true) catch io.Error { reason: :busy, .. } { return true }
+  false
+}
+
+// What follows the last newline is still being written, or never will be.
+fn whole_lines(contents: [u8]) -> List<[u8]> {
+  end = contents.find_last('\n') else return []
+  contents[..end].split('\n').list()
+}

@@ -1,0 +1,83 @@
+import server/scenarios {
+  CommandResult, power_loss, read_file, remove_file, run_command, wait, write_file,
+}
+import ./scenes { feed, record, report, rows_of, signups, start_writer, with_store, writers_files }
+
+with scenarios
+
+// Replaces the text of the only writer's file, and returns its path.
+fn rewrite_file(change: fn(Str) -> Text) -> Text {
+  [name] = writers_files() else panic("expected one file")
+  path = "s/writers/{name}"
+  write_file(path, change(read_file(path) else panic("it was listed")))
+  path
+}
+
+test "a report sums writers that are alive, have finished or were killed" {
+  with_store(() => {
+    expect report().is_empty()
+    record("count signup pix\ncount confirmação cartão 30\n")
+    _alive = start_writer("count signup pix 2\ncount signup boleto 4\n")
+    start_writer("count signup pix 8\n").signal(:kill)
+    expect run_command("report s") == CommandResult {
+      stdout: """
+        STEP         LABEL   COUNT
+        confirmação  (all)      30
+        confirmação  cartão     30
+        signup       (all)      15
+        signup       boleto      4
+        signup       pix        11
+
+        """,
+    }
+  })
+}
+
+test "a line counts once it's whole, and the lines after a wrong one count too" {
+  with_store(() => {
+    writer = start_writer("nonsense\ncount signup pix\ncount signup pix 2")
+    expect signups() == 1
+    feed(writer, "0\ncount signup pix 30")
+    expect signups() == 21
+    writer.close_input()
+    expect writer.wait_for_exit(1s) == 1
+    expect signups() == 21
+  })
+}
+
+test "a power cut keeps what a finished writer wrote, and what a report has shown" {
+  with_store(() => {
+    _alive = start_writer("count signup pix 2\n")
+    expect signups() == 2
+    record("count signup pix\n")
+    power_loss()
+    expect signups() == 3
+  })
+}
+
+test "a batch that was cut short isn't counted" {
+  with_store(() => {
+    feed(start_writer("count signup pix\n"), "count signup pix 2\n")
+    _ = rewrite_file(text => text[..text.size - each(1, 2, 30)])
+    expect signups() == 1
+  })
+}
+
+test "a damaged batch is left out, with a warning" {
+  with_store(() => {
+    feed(start_writer("count signup pix 7\n"), "count signup pix 2\n")
+    path = rewrite_file(text => text.replace(`"7"`, `"9"`))
+    result = run_command("report s")
+    expect rows_of(result.stdout) == ["signup (all) 2", "signup pix 2"]
+    expect result.stderr == "counters: left out the damaged lines of {path}\n"
+    expect result.exit_code == 1
+  })
+}
+
+test "a total that's lost or damaged isn't taken for zero" {
+  with_store(() => {
+    if each(true, false) { remove_file("s/total") } else { write_file("s/total", "") }
+    result = run_command("report s")
+    expect result.exit_code == 3 and result.stdout == "" and result.stderr.contains("s/total")
+  })
+}
