@@ -7,7 +7,7 @@ import uuid
 import ./checksums
 import ./store
 import ./tally { Tally }
-import ./total { Files, WriterFile }
+import ./total { WriterFile }
 
 const draft_suffix = ".new"
 const log_suffix = ".log"
@@ -38,7 +38,7 @@ pub fn Writer.append(self, batch: Batch) {
 pub fn Writer.finish(take self) { @file.sync() }
 
 // `damaged` has the path of each file in which a line failed its checksum.
-pub data Scan { files: Files = Map(), damaged: List<Text> = [] }
+pub data Scan { files: List<WriterFile> = [], damaged: List<Text> = [] }
 
 // Reads every writer's file, without holding any writer up.
 pub fn scan(folder: io.Folder) -> Scan {
@@ -63,7 +63,7 @@ pub fn scan(folder: io.Folder) -> Scan {
       tally.add_all(store.decode<Batch>(folder, name, body).added)
     }
 
-    found.files[name] = WriterFile { is_alive, tally }
+    found.files.push(WriterFile { name, is_alive, tally })
   }
 
   found
