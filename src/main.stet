@@ -1,5 +1,6 @@
 import cli
 import io
+import ./fold
 import ./record
 import ./report
 import ./snapshot
@@ -10,6 +11,7 @@ type Command =
   | init(store: cli.File)    // make a store
   | record(store: cli.File)  // record the lines on standard input, until it ends
   | report(store: cli.File)  // print the figures
+  | fold(store: cli.File)    // move dead writers' files into the permanent total
 
 Command is cli.Cli
 
@@ -28,6 +30,7 @@ fn run(command: Command) -> u8 {
       io.with_stdout(add => add(report.to_text(report.by_step(seen.tally))))
       warn_of(seen.damaged)
     }
+    :fold(folder) => warn_of(fold.run(folder.path()))
   }
 }
 

@@ -16,6 +16,8 @@ pub fn record(lines: Str) {
   expect run_command("record s", input: lines) == CommandResult {}
 }
 
+pub fn fold() { expect run_command("fold s") == CommandResult {} }
+
 // Starts a writer, and returns once it has written these lines and is waiting for more.
 pub fn start_writer(lines: Str) -> HostProcess {
   writer = start_command("record s")

@@ -41,6 +41,8 @@ fn open(take folder: io.Folder) -> Store {
 // A total that's missing or damaged is a failure. Taking it for zero would make every figure fall.
 pub fn Store.load_total(self) -> Total { load<Total>(@folder, total_name) }
 
+pub fn Store.save_total(self, total: Total) { save(@folder, total_name, total) }
+
 fn load<T: Json + Owned>(folder: io.Folder, name: Str) -> T {
   contents = folder.read(name)
   body = checksums.unseal(name, contents.trim_end())

@@ -20,12 +20,16 @@ pub type Writer { name: Text, file: io.File }
 
 // The file gets its real name only once it's locked, or it would look like a dead writer's.
 pub fn Writer.start(folder: io.Folder) -> Writer {
-  id = uuid.v4(Random.bytes(16))
-  (draft, name) = ("{id}{draft_suffix}", "{id}{log_suffix}")
-  file = folder.create_new(draft, replacing: none)
-  file.lock()
-  folder.rename_new(draft, name)
-  Writer { name, file }
+  loop {
+    id = uuid.v4(Random.bytes(16))
+    (draft, name) = ("{id}{draft_suffix}", "{id}{log_suffix}")
+    file = folder.create_new(draft, replacing: none)
+
+    // Until it's locked, a fold may take the draft for abandoned, and remove it.
+    file.lock(wait: 0s) catch io.Error { reason: :busy, .. } { continue }
+    folder.rename_new(draft, name) catch io.Error { reason: :missing, .. } { continue }
+    return Writer { name, file }
+  }
 }
 
 // Once this returns, the batch outlasts a kill. After a failure the file may end in part of a line,
@@ -44,7 +48,7 @@ pub data Scan { files: List<WriterFile> = [], damaged: List<Text> = [] }
 pub fn scan(folder: io.Folder) -> Scan {
   var found = Scan {}
   for name in list_logs(folder) {
-    file = folder.open(name)
+    file = open_unless_removed(folder, name) else continue
 
     // The lock is tried first, so that a writer that's found dead has nothing left to write.
     is_alive = is_locked(file)
@@ -69,7 +73,19 @@ pub fn scan(folder: io.Folder) -> Scan {
   found
 }
 
-fn list_logs(folder: io.Folder) -> List<Text> {
+// Removes the empty files of writers that died as they started.
+pub fn remove_abandoned_drafts(folder: io.Folder) {
+  for name in folder.list_names().filter(name => is_named(name, draft_suffix)) {
+    file = open_unless_removed(folder, name) else continue
+    if not is_locked(file) { folder.remove(name, durable: false) }
+  }
+}
+
+fn open_unless_removed(folder: io.Folder, name: Str) -> io.File? {
+  folder.open(name) catch io.Error { reason: :missing, .. } { return none }
+}
+
+pub fn list_logs(folder: io.Folder) -> List<Text> {
   folder.list_names().filter(name => is_named(name, log_suffix))
 }
 

@@ -1,0 +1,36 @@
+// The fold command: it moves dead writers' figures into the permanent total.
+import io
+import ./store { Store }
+import ./writer_files
+
+// Returns the paths of the files that had damaged lines.
+pub fn run(path: Path) -> List<Text> {
+  opened = store.open_to_edit(path)
+
+  // Folds take turns. Writers and reports never ask for this lock.
+  _turn = opened.writers.lock()
+  damaged = fold_logs(opened)
+  writer_files.remove_abandoned_drafts(opened.writers)
+  damaged
+}
+
+fn fold_logs(opened: Store) -> List<Text> {
+  // A file is removed only once a total that names it has been saved.
+  claim before io.Folder.remove(_, name, _) {
+    last Store.save_total(_, saved) returned _ and saved.folded.has(name)
+  }
+
+  // The new total forgets the files that are gone, so a power cut mustn't bring one back.
+  claim before Store.save_total(_, _) { io.Folder.sync(_, _) returned _ }
+
+  opened.writers.sync()
+  total = opened.load_total()
+  scan = writer_files.scan(opened.writers)
+  next = total.fold(scan.files)
+  if next.folded.is_empty() and total.folded.is_empty() { return scan.damaged }
+
+  // This is saved even if it's the same, since the last fold may have been killed before its sync.
+  opened.save_total(next)
+  for name in next.folded { opened.writers.remove(name, durable: false) }
+  scan.damaged
+}

@@ -1,0 +1,144 @@
+import sim
+import tasks
+import server/scenarios { CommandResult, power_loss, read_file, run_command, wait, write_file }
+import ./scenes { feed, fold, record, report, signups, start_writer, with_store, writers_files }
+
+with scenarios
+
+// More than any of these scenes' commands makes.
+const max_file_operations = 90
+
+// Leaves 15 sign-ups: 1 in the total, 2 from a finished writer, 4 from a killed one and 8 from a
+// living one.
+fn with_writers(scene: fn()) {
+  with_store(() => {
+    record("count signup pix\n")
+    fold()
+    record("count signup card 2\n")
+    start_writer("count signup pix 4\n").signal(:kill)
+    _alive = start_writer("count signup pix 8\n")
+    scene()
+  })
+}
+
+test "a fold removes the dead writers' files, and the report stays the same" {
+  with_writers(() => {
+    before = report()
+    expect writers_files().size == 3
+    fold()
+    expect writers_files().size == 1
+    expect report() == before and signups() == 15
+  })
+}
+
+test "a living writer goes on after a fold, and is folded once it has died" {
+  with_store(() => {
+    writer = start_writer("count signup pix\n")
+    fold()
+    feed(writer, "count signup pix 2\n")
+    expect signups() == 3
+    writer.signal(:kill)
+    fold()
+    expect signups() == 3 and writers_files().is_empty()
+  })
+}
+
+test "a fold removes an abandoned draft, and nothing that isn't a writer's" {
+  with_store(() => {
+    write_file("s/writers/ef90bf5f-2779-4ea5-b1de-599a83c39bc3.new", "")
+    write_file("s/writers/notes.log", "mine\n")
+    fold()
+    expect writers_files() == ["notes.log"]
+  })
+}
+
+test "a fold leaves a damaged total and the writers' files alone" {
+  with_writers(() => {
+    write_file("s/total", "oops")
+    expect run_command("fold s").exit_code == 3
+    expect read_file("s/total") == "oops" and writers_files().size == 3
+  })
+}
+
+test "a fold that's killed, loses power or meets a bad disk changes no figure" {
+  with_writers(() => {
+    before = report()
+    _ = simulate(() => run_command("fold s"))
+    expect report() == before
+    fold()
+    expect report() == before
+    power_loss()
+    expect report() == before
+  })
+}
+
+test "nor do two such folds in a row" {
+  with_writers(() => {
+    before = report()
+    simulate(() => {
+      _ = run_command("fold s")
+      _ = run_command("fold s")
+    })
+
+    expect report() == before
+  })
+}
+
+// The second fold forgets the names that the first one removed.
+test "a report is right if two whole folds come between any two of its steps" {
+  with_writers(() => {
+    operation = each(1..=max_file_operations)
+    (seen, folds) = sim.pause_at_file_operation(operation, 1m, signups, _ => {
+      fold()
+      fold()
+    })
+
+    expect seen == 15
+    if operation == max_file_operations { expect folds is none }
+  })
+}
+
+test "a report is right, without waiting, between any two steps of a fold" {
+  with_writers(() => {
+    operation = each(1..=max_file_operations)
+    (_, seen) = sim.pause_at_file_operation(operation, 1m, fold, _ => {
+      started = Clock.monotonic()
+      expect signups() == 15
+      expect Clock.monotonic() - started < 1s
+    })
+
+    expect signups() == 15
+    if operation == max_file_operations { expect seen is none }
+  })
+}
+
+test "a writer loses nothing if a fold comes between any two of its steps" {
+  with_store(() => {
+    operation = each(1..=max_file_operations)
+    (_, folded) =
+      sim.pause_at_file_operation(operation, 1m, () => record("count signup pix\n"), _ => fold())
+    expect signups() == 1
+    if operation == max_file_operations { expect folded is none }
+  })
+}
+
+test "writers, folds and reports may all run at once" {
+  with_writers(() => {
+    _ = simulate(only: [], () => tasks.map_index(5, role => match role {
+      0 | 1 => {
+        record("count signup pix 16\n")
+        fold()
+      }
+      2 => {
+        fold()
+        fold()
+      }
+      else => {
+        seen = [signups(), signups(), signups()]
+        expect seen.is_sorted() and seen.all(count => count is 15 | 31 | 47)
+      }
+    }))
+
+    expect signups() == 47
+  })
+}
