@@ -1,6 +1,7 @@
 import cli
 import io
 import ./fold
+import ./labels
 import ./record
 import ./report
 import ./snapshot
@@ -8,10 +9,14 @@ import ./store
 
 // Collects counts and timings from short-lived scripts in the folder STORE.
 type Command =
-  | init(store: cli.File)    // make a store
-  | record(store: cli.File)  // record the lines on standard input, until it ends
-  | report(store: cli.File)  // print the figures
-  | fold(store: cli.File)    // move dead writers' files into the permanent total
+  | init(store: cli.File, Settings)  // make a store
+  | record(store: cli.File)          // record the lines on standard input, until it ends
+  | report(store: cli.File)          // print the figures
+  | fold(store: cli.File)            // move dead writers' files into the permanent total
+
+data Settings {
+  max_labels: labels.Limit = 100,  // how many labels each step shows by name
+}
 
 Command is cli.Cli
 
@@ -20,8 +25,8 @@ const exit_failed: u8 = 3
 
 fn run(command: Command) -> u8 {
   match command {
-    :init(folder) => {
-      store.create(folder.path())
+    :init(folder, settings) => {
+      store.create(folder.path(), settings.max_labels)
       0
     }
     :record(folder) => if record.run(folder.path()) { 0 } else { exit_partial }

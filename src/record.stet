@@ -2,11 +2,14 @@
 import io
 import system
 import ./events
+import ./labels { Labels }
 import ./recorder { Recorder }
-import ./store
-import ./writer_files { Writer }
+import ./store { Store }
+import ./writer_files { Batch, Writer }
 
 type Session {
+  store: Store,
+  labels: Labels,  // These may be out of date, but only by lacking the newest.
   writer: Writer,
   recorder: Recorder = Recorder(),
   line_number: Int = 0,
@@ -16,7 +19,9 @@ type Session {
 // Records until the input ends. Returns false if it refused any line.
 pub fn run(path: Path) -> Bool {
   opened = store.open_to_edit(path)
-  var session = Session { writer: Writer.start(opened.writers) }
+  labels = opened.load_labels()
+  writer = Writer.start(opened.writers)
+  var session = Session { store: opened, labels, writer }
   var unfinished = List<u8>()
   while io.read_stdin_chunk() is some(chunk) {
     (lines, rest) = chunk.cut_last('\n')
@@ -33,9 +38,8 @@ pub fn run(path: Path) -> Bool {
     session.refuse(:unfinished)
   }
 
-  Session { writer, has_refused, .. } = take session
-  writer.finish()
-  not has_refused
+  session.writer.sync()
+  not session.has_refused
 }
 
 // The lines that arrive together are written together, before more are waited for.
@@ -50,7 +54,13 @@ fn Session.record(edit self, lines: [u8]) {
     @recorder.apply(event else continue)
   }
 
-  @writer.append(@recorder.take_batch())
+  @write(@recorder.take_batch())
+}
+
+fn Session.write(edit self, batch: Batch) {
+  keys = batch.added.amounts.keys()
+  if keys.any(key => @labels.has_room_for(key)) { @labels = @store.admit_labels(keys) }
+  @writer.append(Batch { added: @labels.regroup(batch.added) })
 }
 
 fn Session.refuse(edit self, problem: events.Problem) {

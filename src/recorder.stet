@@ -8,11 +8,11 @@ pub type Recorder { added: Tally = Tally() }
 pub fn Recorder.new() -> Recorder { Recorder {} }
 
 pub fn Recorder.apply(edit self, event: Event) {
-  key = Key { step: event.step, label: event.label }
+  key = Key { step: event.step, label: :named(event.label) }
   match event.action {
     :count(increment) => @added.add(key, increment)
   }
 }
 
-// Returns what has happened since the last batch.
+// Returns what has happened since the last batch, under the labels that the script gave.
 pub fn Recorder.take_batch(edit self) -> Batch { Batch { added: replace(edit @added, Tally()) } }

@@ -4,9 +4,9 @@ import server/scenarios { CommandResult, HostProcess, main_host, run_command, st
 import ./main
 
 // Runs a scene on a machine that has an empty store in the folder s.
-pub fn with_store(scene: fn()) {
+pub fn with_store(settings: Str = "", scene: fn()) {
   scenarios.run(main.main, autostart: false, () => {
-    expect run_command("init s") == CommandResult {}
+    expect run_command("init s {settings}") == CommandResult {}
     scene()
   })
 }

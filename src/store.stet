@@ -1,18 +1,25 @@
-// A store is a folder that holds the permanent total, and a folder of writers' files.
+// A store is a folder that holds the permanent total, the labels and a folder of writers' files.
 import io
 import json { Json }
 import ./checksums
+import ./labels { Labels, Limit }
+import ./tally { Key }
 import ./total { Total }
 
 const total_name = "total"
+const labels_name = "labels"
 const writers_name = "writers"
 
-pub type Problem = not_a_store(folder: Text) | unreadable(file: Text, reason: Text)
+pub type Problem =
+  | not_a_store(folder: Text)
+  | other_settings(folder: Text)
+  | unreadable(file: Text, reason: Text)
 
 pub Problem is Shown {
   fn text(self) -> LogLine {
     match self {
       :not_a_store(folder) => "{folder} isn't a store. To make one, run `counters init`"
+      :other_settings(folder) => "{folder} is already a store, with other settings"
       :unreadable(file, reason) => "can't read {file}: {reason}"
     }
   }
@@ -21,10 +28,24 @@ pub Problem is Shown {
 pub type Store { folder: io.Folder, pub readonly writers: io.Folder }
 
 // Makes a store, or finishes one whose making was interrupted. It leaves a whole one as it is.
-pub fn create(path: Path) {
+pub fn create(path: Path, max_labels: Limit) {
   folder = io.Folder.open_or_create(path)
   _lock = folder.lock()
-  if not folder.exists(total_name) { save(folder, total_name, Total()) }
+
+  // The writers' folder comes last. Once it's there, a missing file has been lost, and an empty one
+  // in its place would hide that.
+  if not folder.exists(writers_name) {
+    if not folder.exists(total_name) { save(folder, total_name, Total()) }
+    if not folder.exists(labels_name) { save(folder, labels_name, Labels(max_labels)) }
+  }
+
+  _ = load<Total>(folder, total_name)
+  if load<Labels>(folder, labels_name).limit != max_labels {
+    fail Problem.other_settings(folder.name)
+  }
+
+  // A run that was killed may have left a name that isn't synced.
+  folder.sync()
   folder.make_folders(writers_name)
 }
 
@@ -42,6 +63,27 @@ fn open(take folder: io.Folder) -> Store {
 pub fn Store.load_total(self) -> Total { load<Total>(@folder, total_name) }
 
 pub fn Store.save_total(self, total: Total) { save(@folder, total_name, total) }
+
+pub fn Store.load_labels(self) -> Labels {
+  labels = load<Labels>(@folder, labels_name)
+
+  // Whoever saved them may not have synced yet. If a power cut took a place back after it was used,
+  // another label would get it too.
+  @folder.sync()
+  labels
+}
+
+// Gives places to these keys' labels, in order, while there's room. Returns the latest labels.
+pub fn Store.admit_labels(self, keys: [Key]) -> Labels {
+  _turn = @folder.lock()
+  var labels = @load_labels()
+  if keys.any(key => labels.has_room_for(key)) {
+    for key in keys { labels.admit(key) }
+    save(@folder, labels_name, labels)
+  }
+
+  labels
+}
 
 fn load<T: Json + Owned>(folder: io.Folder, name: Str) -> T {
   contents = folder.read(name)

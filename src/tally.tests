@@ -1,4 +1,4 @@
-fn key(label: Str) -> Key { Key { step: "signup", label } }
+fn key(label: Str) -> Key { Key { step: "signup", label: :named(label) } }
 
 test "two tallies add up figure by figure" {
   var first = Tally(), second = Tally()

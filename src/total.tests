@@ -1,4 +1,4 @@
-const pix = Key { step: "signup", label: "pix" }
+const pix = Key { step: "signup", label: :named("pix") }
 
 fn file(name: Str, count: u8, is_alive: Bool = false) -> WriterFile {
   var tally = Tally()

@@ -39,7 +39,7 @@ pub fn Writer.append(self, batch: Batch) {
 }
 
 // Makes every batch outlast a power cut too.
-pub fn Writer.finish(take self) { @file.sync() }
+pub fn Writer.sync(self) { @file.sync() }
 
 // `damaged` has the path of each file in which a line failed its checksum.
 pub data Scan { files: List<WriterFile> = [], damaged: List<Text> = [] }

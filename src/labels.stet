@@ -1,0 +1,59 @@
+// The labels that each step shows by name. A label gets its place before anything is written under
+// it, and keeps it for good. If reports chose instead, a label could lose its place to a newer one,
+// and its figure would fall.
+import json { Json }
+import ./tally { Key, Tally }
+
+pub type Limit = Int where it >= 0, "can't be negative"
+
+pub type Labels { pub readonly limit: Limit, pub readonly by_step: Map<Text, Set<Text>> = Map() }
+  claim every _, names in @by_step { names.size <= @limit }
+
+pub Labels is Json { is_saved = true }
+
+pub fn Labels.new(limit: Limit) -> Labels { Labels { limit } }
+
+pub fn Labels.has(self, step: Str, name: Str) -> Bool {
+  @by_step.get(step) is some(names) and names.has(name)
+}
+
+// Returns true if the key's label has no place yet, but could get one. Places are never given up,
+// so if this is false of an old copy of the labels, it's false of the latest too.
+pub fn Labels.has_room_for(self, key: Key) -> Bool {
+  :named(name) = key.label else return false
+  not @has(key.step, name) and (@by_step.get(key.step)?.size else 0) < @limit
+}
+
+// Gives the key's label a place, if there's room.
+pub fn Labels.admit(edit self, key: Key) {
+  claim @limit == old @limit
+  claim every step: Text, name: Text {
+    @has(step, name)
+      == ((old self).has(step, name)
+        or (key.step == step and key.label == :named(name) and (old self).has_room_for(key)))
+  }
+
+  :named(name) = key.label else return
+  if @has_room_for(key) { @by_step.get_or_insert(key.step, Set()).add(name) }
+}
+
+// Moves the amounts of the labels that have no place into their steps' overflow groups.
+pub fn Labels.regroup(self, tally: Tally) -> Tally {
+  // No step's total changes.
+  claim every step: Text { result.step_total(step) == tally.step_total(step) }
+
+  // A label that has a place keeps exactly its own amount, and no other label is named.
+  claim every key: Key {
+    if key.label is :named(name) {
+      result.get(key) == if @has(key.step, name) { tally.get(key) } else { 0 }
+    }
+  }
+
+  var grouped = Tally()
+  for key, amount in tally.amounts {
+    has_place = key.label is :named(name) and @has(key.step, name)
+    grouped.add(if has_place { key } else { Key { ..key, label: :overflow } }, amount)
+  }
+
+  grouped
+}

@@ -1,0 +1,56 @@
+import sim
+import tasks
+import server/scenarios { CommandResult, power_loss, run_command }
+import ./scenes { feed, fold, record, report, rows_of, start_writer, with_store }
+
+with scenarios
+
+test "labels beyond the limit overflow, in each step by itself" {
+  with_store("--max-labels 2", () => {
+    record("count signup pix\ncount signup card 2\ncount signup boleto 4\ncount login boleto 8\n")
+    record("count signup aaa 16\ncount signup pix 32\n")
+    expect report() == [
+      "login (all) 8",
+      "login boleto 8",
+      "signup (all) 55",
+      "signup card 2",
+      "signup pix 33",
+      "signup (overflow) 20",
+    ]
+  })
+}
+
+test "with a limit of 0, every label overflows" {
+  with_store("--max-labels 0", () => {
+    record("count signup pix\n")
+    expect report() == ["signup (all) 1", "signup (overflow) 1"]
+  })
+}
+
+test "a writer finds the places that others have taken since it started" {
+  with_store("--max-labels 1", () => {
+    early = start_writer("")
+    record("count signup pix\n")
+    fold()
+    feed(early, "count signup card 2\ncount signup pix 4\n")
+    expect report() == ["signup (all) 7", "signup pix 5", "signup (overflow) 2"]
+  })
+}
+
+test "of the writers that race for the last place, one gets it" {
+  with_store("--max-labels 1", () => {
+    _ = simulate(only: [], () => tasks.map_index(3, i => record("count signup label{i}\n")))
+    rows = report()
+    expect rows.size == 3 and rows[0] == "signup (all) 3" and rows[2] == "signup (overflow) 2"
+  })
+}
+
+test "a writer that's killed as it takes a place doesn't let an extra label in" {
+  with_store("--max-labels 1", () => {
+    _ = simulate(only: [:crash], () => run_command("record s", input: "count signup pix\n"))
+    record("count signup pix\n")
+    power_loss()
+    record("count signup card\n")
+    expect report()[2..] == ["signup (overflow) 1"]
+  })
+}

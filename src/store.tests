@@ -1,0 +1,40 @@
+import server/scenarios { CommandResult, check_all_or_nothing, read_file, remove_file, run_command }
+import ./main
+import ./scenes { fold, record, signups, with_store }
+
+with scenarios
+
+test "making a store again keeps its figures" {
+  with_store(() => {
+    record("count signup pix\n")
+    fold()
+    expect run_command("init s") == CommandResult {}
+    expect signups() == 1
+  })
+}
+
+test "making a store again doesn't start a lost total from zero" {
+  with_store(() => {
+    remove_file("s/total")
+    expect run_command("init s").exit_code == 3
+    expect read_file("s/total") is none
+  })
+}
+
+test "a store's settings can't be changed" {
+  with_store(() => {
+    expect run_command("init s --max-labels 3") == CommandResult {
+      exit_code: 3,
+      stderr: "counters: \"s\" is already a store, with other settings\n",
+    }
+  })
+}
+
+test "a store whose making was interrupted can be made again" {
+  scenarios.run(main.main, autostart: false, () => {
+    _ = simulate(() => run_command("init s"))
+    expect run_command("init s") == CommandResult {}
+    record("count signup pix\n")
+    expect signups() == 1
+  })
+}
