@@ -1,16 +1,19 @@
 // Parses the lines that a script feeds to its writer.
+import time
+import ./ranges { Elapsed }
 
 pub type Increment = Int where it >= 0
 
-pub type Action = count(Increment)
+pub type Action = count(Increment) | time(Elapsed)
 
 pub data Event { step: Text, label: Text, action: Action }
 
 pub table Problem | message: Str {
   not_utf8        | "the line isn't UTF-8"
-  unknown_form    | "expected count STEP LABEL [N]"
+  unknown_form    | "expected count STEP LABEL [N], or time STEP LABEL DURATION"
   bad_name        | "a step or a label can't start with ( or hold a space or a control character"
   bad_count       | "N has to be a whole number from 0 to 9223372036854775807"
+  bad_duration    | "DURATION needs a unit, as in 250ms or 1.5s, and can't be negative"
   unfinished      | "the last line has no newline, so it may have been cut short"
 }
 
@@ -30,11 +33,14 @@ fn parse_action(verb: Str, operands: [Str]) -> Action {
   match (verb, operands) {
     ("count", []) => :count(1)
     ("count", [number]) => :count(parse_increment(number) else fail Problem.bad_count)
+    ("time", [duration]) => :time(parse_elapsed(duration) else fail Problem.bad_duration)
     else => fail Problem.unknown_form
   }
 }
 
 fn parse_increment(word: Str) -> Increment? { Increment.of(try word.parse_digits(10)) }
+
+fn parse_elapsed(word: Str) -> Elapsed? { Elapsed.of(try time.parse_duration(word)) }
 
 // Reports put their own rows' names in parentheses, so no label can pass for one of those.
 fn is_name(word: Str) -> Bool {

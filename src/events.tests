@@ -19,6 +19,15 @@ test "a count can't go down, or be too large" {
   expect parse("count signup pix {number}") fails Problem.bad_count
 }
 
+test "a duration has a unit" {
+  expect parse("time signup pix 250ms") == pix(:time(250ms))
+  expect parse("time signup pix 1m0.5s") == pix(:time(60.5s))
+  expect parse("time signup pix 0s") == pix(:time(0s))
+
+  duration = each("250", "-1s", "1,5s", "fast", "99999999999999999999s")
+  expect parse("time signup pix {duration}") fails Problem.bad_duration
+}
+
 test "a name can't pass for a report's own row, or disturb a terminal" {
   name = each("(overflow)", "(all)", "a\u{1b}[2J", "a\u{a0}b", "a\u{202e}b")
   expect parse("count signup {name}") fails Problem.bad_name
@@ -26,7 +35,7 @@ test "a name can't pass for a report's own row, or disturb a terminal" {
 }
 
 test "other lines are refused" {
-  line = each("count", "count signup", "count signup pix 1 2", "add signup pix")
+  line = each("count", "count signup", "count signup pix 1 2", "add signup pix", "time signup pix")
   expect parse(line) fails Problem.unknown_form
   expect parse(concat(["count signup ", [0xe3]])) fails Problem.not_utf8
 }

@@ -2,7 +2,7 @@
 // it, and keeps it for good. If reports chose instead, a label could lose its place to a newer one,
 // and its figure would fall.
 import json { Json }
-import ./tally { Key, Tally }
+import ./tally { Key, Measure, Tally, total_of }
 
 pub type Limit = Int where it >= 0, "can't be negative"
 
@@ -39,8 +39,10 @@ pub fn Labels.admit(edit self, key: Key) {
 
 // Moves the amounts of the labels that have no place into their steps' overflow groups.
 pub fn Labels.regroup(self, tally: Tally) -> Tally {
-  // No step's total changes.
-  claim every step: Text { result.step_total(step) == tally.step_total(step) }
+  // No step's total changes, whether of its counts or in any timing range.
+  claim every step: Text, measure: Measure {
+    result.step_total(step, measure) == tally.step_total(step, measure)
+  }
 
   // A label that has a place keeps exactly its own amount, and no other label is named.
   claim every key: Key {
@@ -50,7 +52,20 @@ pub fn Labels.regroup(self, tally: Tally) -> Tally {
   }
 
   var grouped = Tally()
-  for key, amount in tally.amounts {
+  entries = tally.amounts.entry_list()
+  for at, entry in entries {
+    invariant every step: Text, measure: Measure {
+      grouped.step_total(step, measure) == total_of(entries[..at], step, measure)
+    }
+
+    invariant every key: Key {
+      if key.label is :named(name) {
+        is_done = tally.amounts.position(key) is some(position) and position < at
+        grouped.get(key) == if is_done and @has(key.step, name) { tally.get(key) } else { 0 }
+      }
+    }
+
+    (key, amount) = (entry.key, entry.value)
     has_place = key.label is :named(name) and @has(key.step, name)
     grouped.add(if has_place { key } else { Key { ..key, label: :overflow } }, amount)
   }

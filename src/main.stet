@@ -2,6 +2,7 @@ import cli
 import io
 import ./fold
 import ./labels
+import ./ranges
 import ./record
 import ./report
 import ./snapshot
@@ -16,9 +17,12 @@ type Command =
 
 data Settings {
   max_labels: labels.Limit = 100,  // how many labels each step shows by name
+  // where one timing range ends. Repeat it for each (default: 10ms to 30s)
+  bounds: List<ranges.Elapsed>,
 }
 
 Command is cli.Cli
+Settings is cli.Cli { bounds as "--bound DURATION" }
 
 const exit_partial: u8 = 1  // The work was done, apart from what standard error lists.
 const exit_failed: u8 = 3
@@ -26,7 +30,8 @@ const exit_failed: u8 = 3
 fn run(command: Command) -> u8 {
   match command {
     :init(folder, settings) => {
-      store.create(folder.path(), settings.max_labels)
+      bounds = if settings.bounds.is_empty() { ranges.default_bounds } else { settings.bounds }
+      store.create(folder.path(), settings.max_labels, ranges.Ranges(bounds))
       0
     }
     :record(folder) => if record.run(folder.path()) { 0 } else { exit_partial }

@@ -11,7 +11,7 @@ type Session {
   store: Store,
   labels: Labels,  // These may be out of date, but only by lacking the newest.
   writer: Writer,
-  recorder: Recorder = Recorder(),
+  recorder: Recorder,
   line_number: Int = 0,
   has_refused: Bool = false,
 }
@@ -20,8 +20,9 @@ type Session {
 pub fn run(path: Path) -> Bool {
   opened = store.open_to_edit(path)
   labels = opened.load_labels()
+  recorder = Recorder(opened.load_ranges())
   writer = Writer.start(opened.writers)
-  var session = Session { store: opened, labels, writer }
+  var session = Session { store: opened, labels, writer, recorder }
   var unfinished = List<u8>()
   while io.read_stdin_chunk() is some(chunk) {
     (lines, rest) = chunk.cut_last('\n')

@@ -12,8 +12,8 @@ test "each writer has a file of its own, with a line for each batch" {
     [name] = writers_files() else panic("expected one file")
     text = read_file("s/writers/{name}") else panic("it was listed")
     expect text.lines().map(line => copy line[9..]) == [
-      `{"added":{"amounts":[[{"step":"signup","label":{"named":"pix"}},"3"]]}}`,
-      `{"added":{"amounts":[[{"step":"signup","label":{"named":"pix"}},"4"]]}}`,
+      `{"added":{"amounts":[[{"step":"signup","label":{"named":"pix"},"measure":"count"},"3"]]}}`,
+      `{"added":{"amounts":[[{"step":"signup","label":{"named":"pix"},"measure":"count"},"4"]]}}`,
     ]
 
     record("count signup pix\n")

@@ -1,20 +1,31 @@
 // Arranges a tally by step and label, and prints it.
 import unicode
-import ./tally { Amount, Key, Label, Tally }
+import ./ranges { Range }
+import ./tally { Amount, Key, Label, Measure, Tally }
 
-pub data Figures { count: Amount = 0 }
+pub data Figures { count: Amount = 0, timings: Map<Range, Amount> = Map() }
 
 pub data Step { name: Text, all: Figures = Figures {}, labels: Map<Label, Figures> = Map() }
 
-fn Figures.add(edit self, amount: Amount) { @count += amount }
+fn Figures.add(edit self, measure: Measure, amount: Amount) {
+  match measure {
+    :count => @count += amount
+    :took(range) => @timings.get_or_insert(range, 0) += amount
+  }
+}
+
+// Returns the ranges that have any durations in them, quickest first.
+fn Figures.ranges(self) -> List<Range> {
+  @timings.keys().sorted_by(range => range.above else Int.min_value())
+}
 
 // Returns the steps, and each step's labels, in order of name. An overflow group comes last.
 pub fn by_step(tally: Tally) -> List<Step> {
   var steps = Map<Text, Step>()
   for key in tally.amounts.keys().sorted_by(position) {
     edit step = steps.get_or_insert(key.step, Step { name: key.step })
-    step.all.add(tally.get(key))
-    step.labels.get_or_insert(key.label, Figures {}).add(tally.get(key))
+    step.all.add(key.measure, tally.get(key))
+    step.labels.get_or_insert(key.label, Figures {}).add(key.measure, tally.get(key))
   }
 
   steps.values()
@@ -40,9 +51,17 @@ fn Step.rows(self) -> List<(Text, Figures)> {
 
 pub fn to_text(steps: [Step]) -> Text {
   var counts: List<List<Text>> = [["STEP", "LABEL", "COUNT"]]
+  var timings: List<List<Text>> = [["STEP", "LABEL", "TOOK", "TIMES"]]
   for step in steps {
-    for (label, figures) in step.rows() { counts.push([step.name, label, "{figures.count}"]) }
+    for (label, figures) in step.rows() {
+      counts.push([step.name, label, "{figures.count}"])
+      for range in figures.ranges() {
+        timings.push([step.name, label, range.describe(), "{figures.timings[range]}"])
+      }
+    }
   }
 
-  unicode.format_table(counts, [:left, :left, :right])
+  text = unicode.format_table(counts, [:left, :left, :right])
+  if timings.size == 1 { return text }
+  "{text}\n{unicode.format_table(timings, [:left, :left, :left, :right])}"
 }

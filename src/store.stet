@@ -1,13 +1,16 @@
-// A store is a folder that holds the permanent total, the labels and a folder of writers' files.
+// A store is a folder that holds the permanent total, the labels, the timing ranges and a folder of
+// writers' files.
 import io
 import json { Json }
 import ./checksums
 import ./labels { Labels, Limit }
+import ./ranges { Ranges }
 import ./tally { Key }
 import ./total { Total }
 
 const total_name = "total"
 const labels_name = "labels"
+const ranges_name = "ranges"
 const writers_name = "writers"
 
 pub type Problem =
@@ -28,7 +31,7 @@ pub Problem is Shown {
 pub type Store { folder: io.Folder, pub readonly writers: io.Folder }
 
 // Makes a store, or finishes one whose making was interrupted. It leaves a whole one as it is.
-pub fn create(path: Path, max_labels: Limit) {
+pub fn create(path: Path, max_labels: Limit, ranges: Ranges) {
   folder = io.Folder.open_or_create(path)
   _lock = folder.lock()
 
@@ -37,10 +40,13 @@ pub fn create(path: Path, max_labels: Limit) {
   if not folder.exists(writers_name) {
     if not folder.exists(total_name) { save(folder, total_name, Total()) }
     if not folder.exists(labels_name) { save(folder, labels_name, Labels(max_labels)) }
+    if not folder.exists(ranges_name) { save(folder, ranges_name, ranges) }
   }
 
   _ = load<Total>(folder, total_name)
-  if load<Labels>(folder, labels_name).limit != max_labels {
+  saved_limit = load<Labels>(folder, labels_name).limit
+  saved_ranges = load<Ranges>(folder, ranges_name)
+  if saved_limit != max_labels or saved_ranges != ranges {
     fail Problem.other_settings(folder.name)
   }
 
@@ -63,6 +69,8 @@ fn open(take folder: io.Folder) -> Store {
 pub fn Store.load_total(self) -> Total { load<Total>(@folder, total_name) }
 
 pub fn Store.save_total(self, total: Total) { save(@folder, total_name, total) }
+
+pub fn Store.load_ranges(self) -> Ranges { load<Ranges>(@folder, ranges_name) }
 
 pub fn Store.load_labels(self) -> Labels {
   labels = load<Labels>(@folder, labels_name)

@@ -23,7 +23,7 @@ test "making a store again doesn't start a lost total from zero" {
 
 test "a store's settings can't be changed" {
   with_store(() => {
-    expect run_command("init s --max-labels 3") == CommandResult {
+    expect run_command(each("init s --max-labels 3", "init s --bound 1s")) == CommandResult {
       exit_code: 3,
       stderr: "counters: \"s\" is already a store, with other settings\n",
     }

@@ -1,0 +1,62 @@
+// The ranges that durations are counted in. All of a store's writers use the same ones.
+import json { Json }
+import time
+
+pub type Elapsed = Duration where it >= 0s, "can't be negative"
+
+// In microseconds. A range includes its upper end, and a missing end is open.
+pub data Range { above: Int?, up_to: Int? }
+
+// `bounds` are the points, in microseconds, where one range ends and the next begins.
+pub type Ranges { pub readonly bounds: List<Int> } where bounds.is_sorted()
+
+pub Ranges is Json { is_saved = true }
+
+pub const default_bounds: List<Elapsed> = [
+  10ms,
+  25ms,
+  50ms,
+  100ms,
+  250ms,
+  500ms,
+  1s,
+  2.5s,
+  5s,
+  10s,
+  30s,
+]
+
+pub fn Ranges.new(bounds: [Elapsed]) -> Ranges {
+  var micros = bounds.map(bound => bound.micros()).sorted()
+  micros.dedup()
+  Ranges { bounds: micros }
+}
+
+spec fn Range.holds(self, micros: Int) -> Bool {
+  (if @above is some(low) { low < micros }) and (if @up_to is some(high) { micros <= high })
+}
+
+pub fn Ranges.range_of(self, elapsed: Duration) -> Range {
+  claim result.holds(elapsed.micros())
+
+  // It runs from one bound to the next, so ranges don't overlap.
+  claim if result.above is some(low) { @bounds.has(low) }
+  claim if result.up_to is some(high) { @bounds.has(high) }
+  claim every bound in @bounds { not result.holds(bound) or result.up_to == bound }
+
+  Range {
+    above: @bounds.last_where(bound => bound < elapsed.micros()),
+    up_to: @bounds.first_where(bound => bound >= elapsed.micros()),
+  }
+}
+
+pub fn Range.describe(self) -> Text {
+  match (@above, @up_to) {
+    (some(low), some(high)) => "{duration_text(low)} to {duration_text(high)}"
+    (some(low), none) => "over {duration_text(low)}"
+    (none, some(high)) => "up to {duration_text(high)}"
+    (none, none) => "any"
+  }
+}
+
+fn duration_text(micros: Int) -> Text { time.format_duration(micros * 1us) }
