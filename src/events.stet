@@ -4,16 +4,17 @@ import ./ranges { Elapsed }
 
 pub type Increment = Int where it >= 0
 
-pub type Action = count(Increment) | time(Elapsed)
+pub type Action = count(Increment) | time(Elapsed) | begin | end
 
 pub data Event { step: Text, label: Text, action: Action }
 
 pub table Problem | message: Str {
   not_utf8        | "the line isn't UTF-8"
-  unknown_form    | "expected count STEP LABEL [N], or time STEP LABEL DURATION"
+  unknown_form    | "expected count|time|begin|end STEP LABEL [N|DURATION]"
   bad_name        | "a step or a label can't start with ( or hold a space or a control character"
   bad_count       | "N has to be a whole number from 0 to 9223372036854775807"
   bad_duration    | "DURATION needs a unit, as in 250ms or 1.5s, and can't be negative"
+  not_begun       | "this writer has no such operation under way"
   unfinished      | "the last line has no newline, so it may have been cut short"
 }
 
@@ -34,6 +35,8 @@ fn parse_action(verb: Str, operands: [Str]) -> Action {
     ("count", []) => :count(1)
     ("count", [number]) => :count(parse_increment(number) else fail Problem.bad_count)
     ("time", [duration]) => :time(parse_elapsed(duration) else fail Problem.bad_duration)
+    ("begin", []) => :begin
+    ("end", []) => :end
     else => fail Problem.unknown_form
   }
 }

@@ -28,6 +28,9 @@ test "a duration has a unit" {
   expect parse("time signup pix {duration}") fails Problem.bad_duration
 }
 
+expect parse("begin signup pix") == pix(:begin)
+expect parse("end signup pix") == pix(:end)
+
 test "a name can't pass for a report's own row, or disturb a terminal" {
   name = each("(overflow)", "(all)", "a\u{1b}[2J", "a\u{a0}b", "a\u{202e}b")
   expect parse("count signup {name}") fails Problem.bad_name
@@ -35,7 +38,14 @@ test "a name can't pass for a report's own row, or disturb a terminal" {
 }
 
 test "other lines are refused" {
-  line = each("count", "count signup", "count signup pix 1 2", "add signup pix", "time signup pix")
+  line = each(
+    "count",
+    "count signup",
+    "count signup pix 1 2",
+    "add signup pix",
+    "time signup pix",
+    "end signup pix 2",
+  )
   expect parse(line) fails Problem.unknown_form
   expect parse(concat(["count signup ", [0xe3]])) fails Problem.not_utf8
 }

@@ -10,12 +10,12 @@ test "labels beyond the limit overflow, in each step by itself" {
     record("count signup pix\ncount signup card 2\ncount signup boleto 4\ncount login boleto 8\n")
     record("count signup aaa 16\ncount signup pix 32\n")
     expect report() == [
-      "login (all) 8",
-      "login boleto 8",
-      "signup (all) 55",
-      "signup card 2",
-      "signup pix 33",
-      "signup (overflow) 20",
+      "login (all) 8 0",
+      "login boleto 8 0",
+      "signup (all) 55 0",
+      "signup card 2 0",
+      "signup pix 33 0",
+      "signup (overflow) 20 0",
     ]
   })
 }
@@ -23,7 +23,7 @@ test "labels beyond the limit overflow, in each step by itself" {
 test "with a limit of 0, every label overflows" {
   with_store("--max-labels 0", () => {
     record("count signup pix\n")
-    expect report() == ["signup (all) 1", "signup (overflow) 1"]
+    expect report() == ["signup (all) 1 0", "signup (overflow) 1 0"]
   })
 }
 
@@ -33,7 +33,7 @@ test "a writer finds the places that others have taken since it started" {
     record("count signup pix\n")
     fold()
     feed(early, "count signup card 2\ncount signup pix 4\n")
-    expect report() == ["signup (all) 7", "signup pix 5", "signup (overflow) 2"]
+    expect report() == ["signup (all) 7 0", "signup pix 5 0", "signup (overflow) 2 0"]
   })
 }
 
@@ -41,7 +41,7 @@ test "of the writers that race for the last place, one gets it" {
   with_store("--max-labels 1", () => {
     _ = simulate(only: [], () => tasks.map_index(3, i => record("count signup label{i}\n")))
     rows = report()
-    expect rows.size == 3 and rows[0] == "signup (all) 3" and rows[2] == "signup (overflow) 2"
+    expect rows.size == 3 and rows[0] == "signup (all) 3 0" and rows[2] == "signup (overflow) 2 0"
   })
 }
 
@@ -51,6 +51,6 @@ test "a writer that's killed as it takes a place doesn't let an extra label in" 
     record("count signup pix\n")
     power_loss()
     record("count signup card\n")
-    expect report()[2..] == ["signup (overflow) 1"]
+    expect report()[2..] == ["signup (overflow) 1 0"]
   })
 }

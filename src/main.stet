@@ -37,7 +37,7 @@ fn run(command: Command) -> u8 {
     :record(folder) => if record.run(folder.path()) { 0 } else { exit_partial }
     :report(folder) => {
       seen = snapshot.read(folder.path())
-      io.with_stdout(add => add(report.to_text(report.by_step(seen.tally))))
+      io.with_stdout(add => add(report.to_text(report.by_step(seen.tally, seen.under_way))))
       warn_of(seen.damaged)
     }
     :fold(folder) => warn_of(fold.run(folder.path()))

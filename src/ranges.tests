@@ -19,10 +19,10 @@ test "a report counts durations by range, for each label and the whole step" wit
     record("time signup card 0.5s\ntime signup pix 3ms\n")
     expect run_command("report s") == CommandResult {
       stdout: """
-        STEP    LABEL       COUNT
-        signup  (all)           1
-        signup  pix             1
-        signup  (overflow)      0
+        STEP    LABEL       COUNT  UNDER WAY
+        signup  (all)           1          0
+        signup  pix             1          0
+        signup  (overflow)      0          0
 
         STEP    LABEL       TOOK         TIMES
         signup  (all)       up to 100ms      2

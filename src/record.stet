@@ -47,21 +47,23 @@ pub fn run(path: Path) -> Bool {
 fn Session.record(edit self, lines: [u8]) {
   for line in lines.split('\n') {
     @line_number += 1
-    event = events.parse(line) catch problem {
-      @refuse(problem)
-      continue
-    }
-
-    @recorder.apply(event else continue)
+    @apply(line) catch problem { @refuse(problem) }
   }
 
   @write(@recorder.take_batch())
 }
 
+fn Session.apply(edit self, line: [u8]) {
+  if events.parse(line) is some(event) { @recorder.apply(event) }
+}
+
 fn Session.write(edit self, batch: Batch) {
-  keys = batch.added.amounts.keys()
+  keys = batch.added.amounts.keys() + batch.under_way.amounts.keys()
   if keys.any(key => @labels.has_room_for(key)) { @labels = @store.admit_labels(keys) }
-  @writer.append(Batch { added: @labels.regroup(batch.added) })
+  @writer.append(Batch {
+    added: @labels.regroup(batch.added),
+    under_way: @labels.regroup(batch.under_way),
+  })
 }
 
 fn Session.refuse(edit self, problem: events.Problem) {

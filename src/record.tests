@@ -5,16 +5,20 @@ import ./scenes { feed, record, start_writer, with_store, writers_files }
 
 with scenarios
 
+fn batch_of(count: Int) -> Text {
+  `{"added":{"amounts":[[{"step":"signup","label":{"named":"pix"},"measure":"count"},"N"]]},`.replace(
+    "N",
+    "{count}",
+  ) + `"under_way":{"amounts":[]}}`
+}
+
 test "each writer has a file of its own, with a line for each batch" {
   with_store(() => {
     writer = start_writer("count signup pix\ncount signup pix 2\n")
     feed(writer, "count signup pix 4\n")
     [name] = writers_files() else panic("expected one file")
     text = read_file("s/writers/{name}") else panic("it was listed")
-    expect text.lines().map(line => copy line[9..]) == [
-      `{"added":{"amounts":[[{"step":"signup","label":{"named":"pix"},"measure":"count"},"3"]]}}`,
-      `{"added":{"amounts":[[{"step":"signup","label":{"named":"pix"},"measure":"count"},"4"]]}}`,
-    ]
+    expect text.lines().map(line => copy line[9..]) == [batch_of(3), batch_of(4)]
 
     record("count signup pix\n")
     expect writers_files().size == 2

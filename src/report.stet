@@ -1,16 +1,17 @@
 // Arranges a tally by step and label, and prints it.
 import unicode
 import ./ranges { Range }
-import ./tally { Amount, Key, Label, Measure, Tally }
+import ./tally { Amount, Key, Label, Tally }
 
-pub data Figures { count: Amount = 0, timings: Map<Range, Amount> = Map() }
+pub data Figures { count: Amount = 0, under_way: Amount = 0, timings: Map<Range, Amount> = Map() }
 
 pub data Step { name: Text, all: Figures = Figures {}, labels: Map<Label, Figures> = Map() }
 
-fn Figures.add(edit self, measure: Measure, amount: Amount) {
-  match measure {
-    :count => @count += amount
-    :took(range) => @timings.get_or_insert(range, 0) += amount
+fn Figures.add(edit self, key: Key, tally: Tally, under_way: Tally) {
+  @under_way += under_way.get(key)
+  match key.measure {
+    :count => @count += tally.get(key)
+    :took(range) => @timings.get_or_insert(range, 0) += tally.get(key)
   }
 }
 
@@ -20,12 +21,13 @@ fn Figures.ranges(self) -> List<Range> {
 }
 
 // Returns the steps, and each step's labels, in order of name. An overflow group comes last.
-pub fn by_step(tally: Tally) -> List<Step> {
+pub fn by_step(tally: Tally, under_way: Tally) -> List<Step> {
   var steps = Map<Text, Step>()
-  for key in tally.amounts.keys().sorted_by(position) {
+  keys = Set.of(tally.amounts.keys() + under_way.amounts.keys()).into_list()
+  for key in keys.sorted_by(position) {
     edit step = steps.get_or_insert(key.step, Step { name: key.step })
-    step.all.add(key.measure, tally.get(key))
-    step.labels.get_or_insert(key.label, Figures {}).add(key.measure, tally.get(key))
+    step.all.add(key, tally, under_way)
+    step.labels.get_or_insert(key.label, Figures {}).add(key, tally, under_way)
   }
 
   steps.values()
@@ -50,18 +52,18 @@ fn Step.rows(self) -> List<(Text, Figures)> {
 }
 
 pub fn to_text(steps: [Step]) -> Text {
-  var counts: List<List<Text>> = [["STEP", "LABEL", "COUNT"]]
+  var counts: List<List<Text>> = [["STEP", "LABEL", "COUNT", "UNDER WAY"]]
   var timings: List<List<Text>> = [["STEP", "LABEL", "TOOK", "TIMES"]]
   for step in steps {
     for (label, figures) in step.rows() {
-      counts.push([step.name, label, "{figures.count}"])
+      counts.push([step.name, label, "{figures.count}", "{figures.under_way}"])
       for range in figures.ranges() {
         timings.push([step.name, label, range.describe(), "{figures.timings[range]}"])
       }
     }
   }
 
-  text = unicode.format_table(counts, [:left, :left, :right])
+  text = unicode.format_table(counts, [:left, :left, :right, :right])
   if timings.size == 1 { return text }
   "{text}\n{unicode.format_table(timings, [:left, :left, :left, :right])}"
 }

@@ -2,16 +2,20 @@
 // fold that's been suspended can't hold it up.
 import ./store { Store }
 import ./tally { Tally }
-import ./total { Total, WriterFile }
+import ./total { Total, WriterFile, under_way }
 import ./writer_files
 
-pub data Snapshot { tally: Tally, damaged: List<Text> }
+pub data Snapshot { tally: Tally, under_way: Tally, damaged: List<Text> }
 
 pub fn read(path: Path) -> Snapshot {
   opened = store.open_to_read(path)
   var scan = writer_files.scan(opened.writers)
   total = matching_total(opened, edit scan.files)
-  Snapshot { tally: total.plus(scan.files), damaged: scan.damaged }
+  Snapshot {
+    tally: total.plus(scan.files),
+    under_way: under_way(scan.files),
+    damaged: scan.damaged,
+  }
 }
 
 // Returns a total to add to `files`, after dropping those that have been folded away since they

@@ -21,12 +21,12 @@ test "a report sums writers that are alive, have finished or were killed" {
     start_writer("count signup pix 8\n").signal(:kill)
     expect run_command("report s") == CommandResult {
       stdout: """
-        STEP         LABEL   COUNT
-        confirmação  (all)      30
-        confirmação  cartão     30
-        signup       (all)      15
-        signup       boleto      4
-        signup       pix        11
+        STEP         LABEL   COUNT  UNDER WAY
+        confirmação  (all)      30          0
+        confirmação  cartão     30          0
+        signup       (all)      15          0
+        signup       boleto      4          0
+        signup       pix        11          0
 
         """,
     }
@@ -68,7 +68,7 @@ test "a damaged batch is left out, with a warning" {
     feed(start_writer("count signup pix 7\n"), "count signup pix 2\n")
     path = rewrite_file(text => text.replace(`"7"`, `"9"`))
     result = run_command("report s")
-    expect rows_of(result.stdout) == ["signup (all) 2", "signup pix 2"]
+    expect rows_of(result.stdout) == ["signup (all) 2 0", "signup pix 2 0"]
     expect result.stderr == "counters: left out the damaged lines of {path}\n"
     expect result.exit_code == 1
   })

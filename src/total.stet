@@ -6,7 +6,7 @@ import json { Json }
 import ./tally { Key, Tally }
 
 // What a reader found in one writer's file.
-pub data WriterFile { name: Text, is_alive: Bool, tally: Tally }
+pub data WriterFile { name: Text, is_alive: Bool, tally: Tally, under_way: Tally = Tally() }
 
 pub type Total { pub readonly tally: Tally = Tally(), pub readonly folded: Set<Text> = Set() }
 
@@ -37,6 +37,20 @@ pub fn Total.plus(self, files: [WriterFile]) -> Tally {
   var sum = copy @tally
   for file in files {
     if not @folded.has(file.name) { sum.add_all(file.tally) }
+  }
+
+  sum
+}
+
+// Returns the operations that living writers have under way. They never enter the total.
+pub fn under_way(files: [WriterFile]) -> Tally {
+  claim every key: Key {
+    result.get(key) == files.sum(file => if file.is_alive { file.under_way.get(key) } else { 0 })
+  }
+
+  var sum = Tally()
+  for file in files {
+    if file.is_alive { sum.add_all(file.under_way) }
   }
 
   sum

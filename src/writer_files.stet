@@ -12,7 +12,8 @@ import ./total { WriterFile }
 const draft_suffix = ".new"
 const log_suffix = ".log"
 
-pub data Batch { added: Tally }
+// `added` is on top of the earlier batches, while `under_way` replaces theirs.
+pub data Batch { added: Tally, under_way: Tally }
 
 pub Batch is Json { is_saved = true }
 
@@ -57,17 +58,19 @@ pub fn scan(folder: io.Folder) -> Scan {
     // Otherwise a power cut could take back what the caller is about to show.
     file.sync()
 
-    var tally = Tally()
+    var tally = Tally(), under_way = Tally()
     for line in whole_lines(contents) {
       body = checksums.unseal(name, line) else {
         found.damaged.push_unique(folder.name_of(name))
         continue
       }
 
-      tally.add_all(store.decode<Batch>(folder, name, body).added)
+      batch = store.decode<Batch>(folder, name, body)
+      tally.add_all(batch.added)
+      under_way = batch.under_way
     }
 
-    found.files.push(WriterFile { name, is_alive, tally })
+    found.files.push(WriterFile { name, is_alive, tally, under_way })
   }
 
   found
