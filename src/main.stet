@@ -12,13 +12,17 @@ import ./store
 type Command =
   | init(store: cli.File, Settings)  // make a store
   | record(store: cli.File)          // record the lines on standard input, until it ends
-  | report(store: cli.File)          // print the figures
+  | report(store: cli.File, Output)  // print the figures
   | fold(store: cli.File)            // move dead writers' files into the permanent total
 
 data Settings {
   max_labels: labels.Limit = 100,  // how many labels each step shows by name
   // where one timing range ends. Repeat it for each (default: 10ms to 30s)
   bounds: List<ranges.Elapsed>,
+}
+
+data Output {
+  json: Bool,  // print JSON instead of tables
 }
 
 Command is cli.Cli
@@ -35,9 +39,11 @@ fn run(command: Command) -> u8 {
       0
     }
     :record(folder) => if record.run(folder.path()) { 0 } else { exit_partial }
-    :report(folder) => {
+    :report(folder, output) => {
       seen = snapshot.read(folder.path())
-      io.with_stdout(add => add(report.to_text(report.by_step(seen.tally, seen.under_way))))
+      steps = report.by_step(seen.tally, seen.under_way)
+      text = if output.json { report.to_json(steps) } else { report.to_text(steps) }
+      io.with_stdout(add => add(text))
       warn_of(seen.damaged)
     }
     :fold(folder) => warn_of(fold.run(folder.path()))

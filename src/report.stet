@@ -1,4 +1,5 @@
 // Arranges a tally by step and label, and prints it.
+import json
 import unicode
 import ./ranges { Range }
 import ./tally { Amount, Key, Label, Tally }
@@ -66,4 +67,26 @@ pub fn to_text(steps: [Step]) -> Text {
   text = unicode.format_table(counts, [:left, :left, :right, :right])
   if timings.size == 1 { return text }
   "{text}\n{unicode.format_table(timings, [:left, :left, :left, :right])}"
+}
+
+// Amounts are written with `raw`, since the library would put an i128 in quotes.
+pub fn to_json(steps: [Step]) -> Text {
+  "{json.object().raw_list("steps", steps.map(step_json)).finish()}\n"
+}
+
+fn step_json(step: Step) -> Text {
+  labels = step.labels.map((label, figures) => {
+    figures.put_in(json.object().text("label", label_text(label))).finish()
+  })
+
+  step.all.put_in(json.object().text("step", step.name)).raw_list("labels", labels).finish()
+}
+
+fn Figures.put_in(self, take object: json.Writer) -> json.Writer {
+  timings = @ranges().map(range => {
+    ends = json.object().int("above_us", range.above).int("up_to_us", range.up_to)
+    ends.raw("times", "{@timings[range]}").finish()
+  })
+
+  object.raw("count", "{@count}").raw("under_way", "{@under_way}").raw_list("timings", timings)
 }
