@@ -8,6 +8,9 @@ SPEC.md is a brief, so these were decided without the owner.
 - **Which labels get the places?** The first to arrive, for good. Choosing the largest would move a
   label into overflow later, and its figure would fall.
 - **Does "never fall" cover a power cut?** It's taken to. A report syncs what it's about to show.
+- **And a disk that loses data?** It isn't taken to. If a sync of a writer's file fails, the command
+  that meets it exits with 3, but Linux goes on serving the lost bytes from memory. So a later report
+  may show them, and one after that may not. Ruling that out would cost writers a sync for each batch.
 - **Who starts a fold?** Anyone, by a command. Nothing folds by itself.
 
 ## What must always hold

@@ -1,0 +1,134 @@
+// Compares the whole program with a plain list of what the scripts have said.
+import server/scenarios { HostProcess, run_command, wait }
+import ./scenes { feed, rows_of, signups_in, start_writer, with_store }
+
+type Script = first | second
+type StepName = login | signup
+type LabelName = boleto | card | pix
+data Subject { script: Script, step: StepName, label: LabelName }
+
+type Move =
+  | count(Subject, u8)
+  | time(Subject, is_slow: Bool)
+  | begin(Subject)
+  | end(Subject)
+  | finish(Script)
+  | kill(Script)
+  | fold
+
+type Moves = List<Move> where it.size <= 24
+
+// `seen` has each step's labels in order of arrival. The first two have places.
+data Model {
+  seen: List<(StepName, LabelName)> = [],
+  counts: List<(Subject, Int)> = [],
+  timings: List<(Subject, Bool)> = [],
+  open: List<Subject> = [],
+}
+
+fn Model.row_of(self, subject: Subject) -> Text {
+  arrivals = @seen.filter(pair => pair.0 == subject.step).map(pair => pair.1)
+  if arrivals.first_items(2).has(subject.label) { subject.label.name } else { "(overflow)" }
+}
+
+fn Model.is_in(self, subject: Subject, step: StepName, row: Str) -> Bool {
+  subject.step == step and (row == "(all)" or @row_of(subject) == row)
+}
+
+// A row of zeros says nothing, so it's left out here, and of the real report too.
+fn Model.rows(self) -> List<Text> {
+  var counts = List<Text>(), timings = List<Text>()
+  for step in StepName.all {
+    for row in ["(all)", "boleto", "card", "pix", "(overflow)"] {
+      count = @counts.filter(pair => @is_in(pair.0, step, row)).sum(pair => pair.1)
+      open = @open.count(subject => @is_in(subject, step, row))
+      if count + open > 0 { counts.push("{step.name} {row} {count} {open}") }
+
+      for (is_slow, range) in [(false, "up to 1s"), (true, "over 1s")] {
+        times = @timings.count(pair => pair.1 == is_slow and @is_in(pair.0, step, row))
+        if times > 0 { timings.push("{step.name} {row} {range} {times}") }
+      }
+    }
+  }
+
+  if timings.is_empty() { counts } else { counts + ["", "STEP LABEL TOOK TIMES"] + timings }
+}
+
+fn Model.follow(edit self, move: Move) {
+  if move is :count(subject, _) | :time(subject, _) | :begin(subject) {
+    @seen.push_unique((subject.step, subject.label))
+  }
+
+  match move {
+    :count(subject, amount) => @counts.push((subject, amount))
+    :time(subject, is_slow) => @timings.push((subject, is_slow))
+    :begin(subject) => @open.push(subject)
+    :end(subject) => if @open.find(subject) is some(at) { @open.remove(at) }
+    :finish(script) | :kill(script) => @open.retain(subject => subject.script != script)
+    :fold => {}
+  }
+}
+
+fn say(writers: [HostProcess], verb: Str, subject: Subject, operand: Str = "") {
+  feed(writers[Int(subject.script)], "{verb} {subject.step.name} {subject.label.name} {operand}\n")
+}
+
+fn play(edit writers: [HostProcess], move: Move) {
+  match move {
+    :count(subject, amount) => say(writers, "count", subject, "{amount}")
+    :time(subject, is_slow) => say(writers, "time", subject, if is_slow { "1001ms" } else { "1s" })
+    :begin(subject) => say(writers, "begin", subject)
+    :end(subject) => say(writers, "end", subject)
+    :finish(script) => writers[Int(script)].close_input()
+    :kill(script) => writers[Int(script)].signal(:kill)
+    :fold => scenes.fold()
+  }
+
+  if move is :finish(script) | :kill(script) { writers[Int(script)] = start_writer("") }
+}
+
+test "every report agrees with a plain list of events" (moves: Moves) with scenarios {
+  with_store("--max-labels 2 --bound 1s", () => {
+    var model = Model {}, writers = [start_writer(""), start_writer("")]
+    for move in moves {
+      play(edit writers, move)
+      model.follow(move)
+      expect scenes.report().filter(row => not row.ends_with(" 0 0")) == model.rows()
+    }
+  })
+}
+
+// If a sync fails, the disk has lost bytes that can still be read for a while, so a report may show
+// what's later gone. It's the one fault that can lower a figure, and NOTES.md says so.
+fn has_sync_failed() -> Bool {
+  Disk.sync_yielding.calls.any(call => call.result is :failed(:other))
+}
+
+test "a writer that's killed, loses power or meets a bad disk is counted at most once"
+    with scenarios {
+  with_store(() => {
+    scenes.record("count signup pix\n")
+    writer = simulate(() => run_command("record s", input: "count signup card 2\n"))
+    first = signups_in(rows_of(run_command("report s").stdout))
+    if writer.exit_code == 0 { expect first == 3 } else { expect first is 1 | 3 }
+
+    _ = run_command("fold s")
+    last = scenes.signups()
+    expect last == first or (has_sync_failed() and writer.exit_code == 3 and last == 1)
+  })
+}
+
+test "whatever stops a fold of a dead writer's unsynced file, no later report is lower"
+    with scenarios {
+  with_store(() => {
+    start_writer("count signup pix\n").signal(:kill)
+    start_writer("count signup pix 2\n").signal(:kill)
+    reports =
+      simulate(() => ["fold s", "report s", "fold s", "report s"].map(line => run_command(line)))
+
+    shown = [reports[1], reports[3], run_command("report s")].filter(report => report.stdout != "")
+    counts = shown.map(report => signups_in(rows_of(report.stdout)))
+    expect counts.all(count => count <= 3)
+    expect counts.is_sorted() or (has_sync_failed() and reports.any(run => run.exit_code == 3))
+  })
+}
