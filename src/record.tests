@@ -52,7 +52,7 @@ test "a writer that can't write says so at once, but keeps the script's pipe ope
     writer = start_writer("count signup pix\n")
     set_disk_fault(:full)
     feed(writer, "count signup pix\n")
-    expect writer.stderr().contains("full")
+    expect writer.stderr().contains("{writers_files()[0]}\": ") and writer.stderr().contains("full")
     expect writer.exit_code() is none
 
     writer.close_input()

@@ -3,6 +3,8 @@
 // ends, so a file whose lock is free will never change again.
 import io
 import json { Json }
+import streams
+import system
 import uuid
 import ./checksums
 import ./store
@@ -29,7 +31,7 @@ pub fn Writer.start(folder: io.Folder) -> Writer {
     // Until it's locked, a fold may take the draft for abandoned, and remove it.
     file.lock(wait: 0s) catch io.Error { reason: :busy, .. } { continue }
     folder.rename_new(draft, name) catch io.Error { reason: :missing, .. } { continue }
-    return Writer { name, file }
+    return Writer { name, file: io.File.of(file.into_handle(), folder.name_of(name)) }
   }
 }
 
@@ -50,30 +52,36 @@ pub fn scan(folder: io.Folder) -> Scan {
   var found = Scan {}
   for name in list_logs(folder) {
     file = open_unless_removed(folder, name) else continue
-
-    // The lock is tried first, so that a writer that's found dead has nothing left to write.
-    is_alive = is_locked(file)
-    contents = file.read_all()
-
-    // Otherwise a power cut could take back what the caller is about to show.
-    file.sync()
-
-    var tally = Tally(), under_way = Tally()
-    for line in whole_lines(contents) {
-      body = checksums.unseal(name, line) else {
-        found.damaged.push_unique(folder.name_of(name))
-        continue
-      }
-
-      batch = store.decode<Batch>(folder, name, body)
-      tally.add_all(batch.added)
-      under_way = batch.under_way
-    }
-
-    found.files.push(WriterFile { name, is_alive, tally, under_way })
+    found.read_log(folder, name, file)
   }
 
   found
+}
+
+fn Scan.read_log(edit self, folder: io.Folder, name: Str, file: io.File) {
+  // The lock is tried first, so that a writer that's found dead has nothing left to write.
+  claim before io.File.reader(_, _, _) { is_locked(_) returned _ }
+
+  // Otherwise a power cut could take back what the caller is about to show.
+  claim if succeeds { io.File.sync(_) returned _ }
+
+  var found = WriterFile { name, is_alive: is_locked(file), tally: Tally() }
+  var reader = file.reader(), lines = streams.LineReader.new(system.no_limit)
+  while lines.next(() => reader.next()) {
+    // What follows the last newline is still being written, or never will be.
+    line = lines.line_with_ending().strip_suffix("\n") else break
+    body = checksums.unseal(name, line) else {
+      @damaged.push_unique(file.name)
+      continue
+    }
+
+    batch = store.decode<Batch>(folder, name, body)
+    found.tally.add_all(batch.added)
+    found.under_way = batch.under_way
+  }
+
+  file.sync()
+  @files.push(found)
 }
 
 // Removes the empty files of writers that died as they started.
@@ -101,10 +109,4 @@ fn is_named(name: Str, suffix: Str) -> Bool {
 fn is_locked(file: io.File) -> Bool {
   file.lock(wait: 0s, shared: true) catch io.Error { reason: :busy, .. } { return true }
   false
-}
-
-// What follows the last newline is still being written, or never will be.
-fn whole_lines(contents: [u8]) -> List<[u8]> {
-  end = contents.find_last('\n') else return []
-  contents[..end].split('\n').list()
 }
