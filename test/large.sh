@@ -1,0 +1,28 @@
+#!/bin/sh
+# Runs a long input and many writers through each command, with few files allowed open.
+set -eu
+ulimit -n 64
+
+"$PROGRAM" init store
+
+# A million lines, with half a million labels among 20 steps.
+awk 'BEGIN {
+  for (i = 0; i < 500000; i++) {
+    printf "count step%d label%d 3\ntime step%d label%d %dms\n", i % 20, i, i % 20, i, i % 997
+  }
+}' | "$PROGRAM" record store
+
+seq 1000 | xargs -P 4 -I NUMBER sh -c 'echo count step0 writerNUMBER | "$PROGRAM" record store'
+
+largest=9223372036854775807
+printf 'count huge pix %s\n' $largest $largest $largest | "$PROGRAM" record store
+
+"$PROGRAM" report store > before
+grep -Eq '^step0 +\(all\) +76000 +0$' before
+grep -Eq '^step0 +\(overflow\) +75700 +0$' before
+grep -Eq '^huge +pix +27670116110564327421 +0$' before
+[ "$(awk '$2 == "(all)" && NF > 4 { times += $NF } END { print times }' before)" = 500000 ]
+
+"$PROGRAM" fold store
+[ -z "$(ls -A store/writers)" ]
+"$PROGRAM" report store | cmp before -

@@ -1,0 +1,58 @@
+#!/bin/sh
+# Checks with real processes, pipes and locks that a writer is alive just as long as its script.
+set -eu
+
+signups() { "$PROGRAM" report store | awk '$1 == "signup" && $2 == "(all)" { print $3, $4 }'; }
+
+# Waits until the report has this count and this many under way.
+expect_soon() {
+  for _ in $(seq 600); do
+    [ "$(signups)" = "$1" ] && return
+    sleep 0.05
+  done
+  echo "expected '$1', but got '$(signups)'"
+  exit 1
+}
+
+"$PROGRAM" init store
+mkfifo pipe
+script='' writer=''
+trap 'kill -KILL $script $writer 2> /dev/null || true' EXIT
+
+start() {
+  "$PROGRAM" record store < pipe &
+  writer=$!
+  { printf 'count signup pix\nbegin signup pix\n'; exec sleep 100; } > pipe &
+  script=$!
+}
+
+# A suspended writer is still alive, and holds up neither a fold nor a report.
+start
+expect_soon '1 1'
+kill -STOP "$writer"
+"$PROGRAM" fold store
+[ "$(signups)" = '1 1' ]
+kill -CONT "$writer"
+
+# When the script is killed, its writer finishes.
+kill -KILL "$script"
+wait "$writer"
+[ "$(signups)" = '1 0' ]
+
+# When the writer is killed, what it wrote stays.
+start
+expect_soon '2 1'
+kill -KILL "$writer" "$script"
+wait
+script='' writer=''
+[ "$(signups)" = '2 0' ]
+
+"$PROGRAM" fold store
+[ "$(signups)" = '2 0' ]
+[ -z "$(ls -A store/writers)" ]
+
+# A script outlives a writer that can't record, even if it writes more than a pipe holds.
+{ yes 'count signup pix' | head -n 100000 && touch survived; } | "$PROGRAM" record typo 2> error \
+  && exit 1
+[ -e survived ]
+grep -q 'no such file' error
