@@ -28,6 +28,10 @@ data Output {
 Command is cli.Cli
 Settings is cli.Cli { bounds as "--bound DURATION" }
 
+// Only a fold changes the total of a store, or removes anything from it.
+claim never uses store.Store.save_total except [fold.run]
+claim never uses io.Folder.remove except [fold.run]
+
 const exit_partial: u8 = 1  // The work was done, apart from what standard error lists.
 const exit_failed: u8 = 3
 

@@ -1,5 +1,6 @@
 // Sums a store's files. It takes no turn with writers or folds, so it holds none of them up, and a
 // fold that's been suspended can't hold it up.
+import io
 import ./store { Store }
 import ./tally { Tally }
 import ./total { Total, WriterFile, under_way }
@@ -8,6 +9,9 @@ import ./writer_files
 pub data Snapshot { tally: Tally, under_way: Tally, damaged: List<Text> }
 
 pub fn read(path: Path) -> Snapshot {
+  // A report changes nothing in the store.
+  claim never uses files except [files.read, io.File.lock, io.File.sync]
+
   opened = store.open_to_read(path)
   var scan = writer_files.scan(opened.writers)
   total = matching_total(opened, edit scan.files)

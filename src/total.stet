@@ -64,6 +64,9 @@ pub fn Total.fold(self, files: [WriterFile]) -> Total {
     every key: Key { figure(result, files, key) == figure(self, files, key) }
   }
 
+  // The permanent total never falls.
+  claim every key: Key { result.tally.get(key) >= @tally.get(key) }
+
   // It takes in every dead writer's file, and no living one's.
   claim every name: Text {
     result.folded.has(name) == any file in files {
