@@ -7,6 +7,7 @@ import ./record
 import ./report
 import ./snapshot
 import ./store
+import ./writer_files
 
 // Collects counts and timings from short-lived scripts in the folder STORE.
 type Command =
@@ -17,7 +18,7 @@ type Command =
 
 data Settings {
   max_labels: labels.Limit = 100,  // how many labels each step shows by name
-  // where one timing range ends. Repeat it for each (default: 10ms to 30s)
+  // where a timing range ends, in place of the usual 10ms to 30s
   bounds: List<ranges.Elapsed>,
 }
 
@@ -28,9 +29,25 @@ data Output {
 Command is cli.Cli
 Settings is cli.Cli { bounds as "--bound DURATION" }
 
-// Only a fold changes the total of a store, or removes anything from it.
-claim never uses store.Store.save_total except [fold.run]
-claim never uses io.Folder.remove except [fold.run]
+// Only a fold changes the total of a store, or removes anything from it. The two functions that
+// remove files each claim which ones they may.
+claim never uses store.Store.save_total except [fold.fold_logs]
+claim never uses io.Folder.remove except [fold.fold_logs, writer_files.remove_abandoned_drafts]
+
+// Those rules can't be evaded by another call that changes files.
+claim never uses files except [
+  files.read,
+  store.create,
+  store.save,
+  writer_files.Writer.start,
+  io.Folder.open_to_edit,
+  io.Folder.lock,
+  io.Folder.sync,
+  io.Folder.remove,
+  io.File.lock,
+  io.File.sync,
+  io.File.add,
+]
 
 const exit_partial: u8 = 1  // The work was done, apart from what standard error lists.
 const exit_failed: u8 = 3

@@ -86,7 +86,10 @@ fn Scan.read_log(edit self, folder: io.Folder, name: Str, file: io.File) {
 
 // Removes the empty files of writers that died as they started.
 pub fn remove_abandoned_drafts(folder: io.Folder) {
-  for name in folder.list_names().filter(name => is_named(name, draft_suffix)) {
+  claim before io.Folder.remove(_, name, _) { name.ends_with(".new") }
+
+  for name in folder.list_names() {
+    if not is_named(name, draft_suffix) { continue }
     file = open_unless_removed(folder, name) else continue
     if not is_locked(file) { folder.remove(name, durable: false) }
   }
