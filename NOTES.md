@@ -9,8 +9,9 @@ SPEC.md is a brief, so these were decided without the owner.
   label into overflow later, and its figure would fall.
 - **Does "never fall" cover a power cut?** It's taken to. A report syncs what it's about to show.
 - **And a disk that loses data?** It isn't taken to. If a sync of a writer's file fails, the command
-  that meets it exits with 3, but Linux goes on serving the lost bytes from memory. So a later report
-  may show them, and one after that may not. Ruling that out would cost writers a sync for each batch.
+  that meets it exits with 3, but Linux goes on serving the lost bytes from memory. So a later
+  report may show them, and one after that may not. Ruling that out would cost writers a sync for
+  each batch.
 - **Who starts a fold?** Anyone, by a command. Nothing folds by itself.
 
 ## What must always hold
@@ -20,3 +21,28 @@ SPEC.md is a brief, so these were decided without the owner.
 4. An operation is shown as under way only while its writer is alive.
 5. A step never shows more labels than allowed, and the rest still add to its total.
 6. A duration is counted in exactly one timing range, the one that it lies in.
+
+## Other rules
+- A line counts once its writer has written it, which it does as soon as the line arrives. Lines
+  that are still in the pipe when the writer itself is killed are lost.
+- A power cut keeps what a report has shown, and all that a writer with exit code 0 or 1 recorded.
+- A wrong line is named on standard error and skipped, and the rest are recorded. A blank one is
+  ignored. A last line with no newline is wrong, since it may have been cut short.
+- An `end` is wrong unless the same writer has a `begin` open for that step and label. Neither one
+  adds to a count or a timing.
+- A step or a label is one word of UTF-8 that doesn't start with `(`. Names are compared byte for
+  byte, so `Pix` and `pix` are two labels.
+- Counts, timings and operations under way share a step's places for labels.
+- N is from 0 to 2^63 - 1. A duration is rounded down to a microsecond.
+- A writer that can't record says so at once, and stops being alive. It reads and drops the rest of
+  its input, so that its script isn't killed by SIGPIPE.
+- A writer is alive while its input is open, so a script's background child that inherits the pipe
+  keeps it alive. A suspended writer is alive too.
+- Folds wait for one another. A writer waits only to give a new label its place, and only for `init`
+  or another writer that's doing the same.
+- A store's settings can't be changed after `init`.
+- A report leaves out the timing ranges that are empty. In JSON, their ends are in microseconds, and
+  an open end is null.
+- A damaged line in a writer's file, such as a power cut may leave, is left out, with a warning and
+  exit code 1. A fold removes that file like any other, which ends the warnings.
+- If `total` is missing or damaged, `report`, `fold` and `init` fail, and never start it from zero.
