@@ -32,7 +32,9 @@ SPEC.md is a brief, so these were decided without the owner.
   adds to a count or a timing.
 - A step or a label is one word of UTF-8 that doesn't start with `(`. Names are compared byte for
   byte, so `Pix` and `pix` are two labels.
-- Counts, timings and operations under way share a step's places for labels.
+- Counts, timings and operations under way share a step's places for labels. A label arrives with
+  its first `count` (even of 0), `time` or `begin`, and a wrong line takes no place.
+- A writer's lines give the same report however the pipe cuts them.
 - N is from 0 to 2^63 - 1. A duration is rounded down to a microsecond.
 - A writer that can't record says so at once, and stops being alive. It reads and drops the rest of
   its input, so that its script isn't killed by SIGPIPE.

@@ -1,5 +1,5 @@
 // Compares the whole program with a plain list of what the scripts have said.
-import server/scenarios { HostProcess, run_command, wait }
+import server/scenarios { HostProcess, run_command, start_command, wait }
 import ./scenes { feed, rows_of, signups_in, start_writer, with_store }
 
 type Script = first | second
@@ -69,16 +69,25 @@ fn Model.follow(edit self, move: Move) {
   }
 }
 
-fn say(writers: [HostProcess], verb: Str, subject: Subject, operand: Str = "") {
-  feed(writers[Int(subject.script)], "{verb} {subject.step.name} {subject.label.name} {operand}\n")
+fn Subject.line(self, verb: Str, operand: Str = "") -> (Script, Text) {
+  (@script, "{verb} {@step.name} {@label.name} {operand}\n")
+}
+
+// Returns the script that speaks in this move, and its line.
+fn line_of(move: Move) -> (Script, Text)? {
+  match move {
+    :count(subject, amount) => subject.line("count", "{amount}")
+    :time(subject, is_slow) => subject.line("time", if is_slow { "1001ms" } else { "1s" })
+    :begin(subject) => subject.line("begin")
+    :end(subject) => subject.line("end")
+    :finish(_) | :kill(_) | :fold => none
+  }
 }
 
 fn play(edit writers: [HostProcess], move: Move) {
+  if line_of(move) is some((script, line)) { feed(writers[Int(script)], line) }
   match move {
-    :count(subject, amount) => say(writers, "count", subject, "{amount}")
-    :time(subject, is_slow) => say(writers, "time", subject, if is_slow { "1001ms" } else { "1s" })
-    :begin(subject) => say(writers, "begin", subject)
-    :end(subject) => say(writers, "end", subject)
+    :count(_, _) | :time(_, _) | :begin(_) | :end(_) => {}
     :finish(script) => writers[Int(script)].close_input()
     :kill(script) => writers[Int(script)].signal(:kill)
     :fold => scenes.fold()
@@ -95,6 +104,43 @@ test "every report agrees with a plain list of events" (moves: Moves) with scena
       model.follow(move)
       expect scenes.report().filter(row => not row.ends_with(" 0 0")) == model.rows()
     }
+  })
+}
+
+type PieceSize = Int where 1 <= it <= 100
+
+// Returns a store's report and a writer's complaints, after it has read the input in pieces of
+// these sizes, and then the rest in one.
+fn outcome_of(store: Str, input: Str, sizes: [PieceSize]) -> (Text, Text) {
+  expect run_command("init {store} --max-labels 2 --bound 1s").exit_code == 0
+  writer = start_command("record {store}")
+  var at = 0
+  for size in sizes {
+    end = min(at + size, input.size)
+    feed(writer, input[at..end])
+    at = end
+  }
+
+  feed(writer, input[at..])
+  (run_command("report {store}").stdout, writer.stderr())
+}
+
+test "a report agrees with that list however the pipe cuts the input" (
+  moves: Moves,
+  sizes: List<PieceSize>,
+) with scenarios {
+  var model = Model {}, input = ""
+  for move in moves {
+    if line_of(move) is some((:first, line)) {
+      input.add(line)
+      model.follow(move)
+    }
+  }
+
+  with_store(() => {
+    whole = outcome_of("whole", input, [])
+    expect rows_of(whole.0).filter(row => not row.ends_with(" 0 0")) == model.rows()
+    expect outcome_of("cut", input, sizes) == whole
   })
 }
 

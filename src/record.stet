@@ -3,7 +3,7 @@ import io
 import system
 import ./events
 import ./labels { Labels }
-import ./recorder { Recorder }
+import ./recorder { RawBatch, Recorder }
 import ./store { Store }
 import ./writer_files { Batch, Writer }
 
@@ -57,9 +57,11 @@ fn Session.apply(edit self, line: [u8]) {
   if events.parse(line) is some(event) { @recorder.apply(event) }
 }
 
-fn Session.write(edit self, batch: Batch) {
-  keys = batch.added.amounts.keys() + batch.under_way.amounts.keys()
-  if keys.any(key => @labels.has_room_for(key)) { @labels = @store.admit_labels(keys) }
+fn Session.write(edit self, batch: RawBatch) {
+  if batch.arrivals.any(key => @labels.has_room_for(key)) {
+    @labels = @store.admit_labels(batch.arrivals)
+  }
+
   @writer.append(Batch {
     added: @labels.regroup(batch.added),
     under_way: @labels.regroup(batch.under_way),

@@ -1,7 +1,7 @@
 import server/scenarios {
   CommandResult, read_file, run_command, set_disk_fault, start_command, wait,
 }
-import ./scenes { feed, record, start_writer, with_store, writers_files }
+import ./scenes { feed, record, report, start_writer, with_store, writers_files }
 
 with scenarios
 
@@ -36,6 +36,21 @@ test "a wrong line is named by its number" {
 
           """,
       }
+  })
+}
+
+test "a line may be cut anywhere, even inside a character" {
+  input = "count signup cartão 12\r\n\ncount signup cartão 30\n"
+  with_store(() => {
+    writer = start_writer("")
+    cut = each(0..=input.size)
+    for piece in [input.bytes[..cut], input.bytes[cut..]] {
+      writer.type_bytes(piece)
+      wait(1s)
+    }
+
+    expect report() == ["signup (all) 42 0", "signup cartão 42 0"]
+    expect writer.stderr() == ""
   })
 }
 

@@ -49,7 +49,7 @@ pub fn Tally.add(edit self, key: Key, amount: Amount) {
         + if key.step == step and key.measure == measure { amount } else { 0 }
   }
 
-  @amounts[key] = @get(key) + amount
+  @amounts.get_or_insert(key, 0) += amount
 }
 
 pub fn Tally.add_all(edit self, other: Tally) {
