@@ -46,5 +46,6 @@ SPEC.md is a brief, so these were decided without the owner.
 - A report leaves out the timing ranges that are empty. In JSON, their ends are in microseconds, and
   an open end is null.
 - A damaged line in a writer's file, such as a power cut may leave, is left out, with a warning and
-  exit code 1. A fold removes that file like any other, which ends the warnings.
+  exit code 1. A fold removes that file like any other, which ends the warnings. It warns before it
+  removes anything, so even a fold that's killed or fails can't drop the line silently.
 - If `total` is missing or damaged, `report`, `fold` and `init` fail, and never start it from zero.

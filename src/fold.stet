@@ -3,7 +3,7 @@ import io
 import ./store { Store }
 import ./writer_files
 
-// Returns the paths of the files that had damaged lines.
+// Warns of the files that have damaged lines, and returns their paths.
 pub fn run(path: Path) -> List<Text> {
   opened = store.open_to_edit(path)
 
@@ -23,9 +23,15 @@ fn fold_logs(opened: Store) -> List<Text> {
   // The new total forgets the files that are gone, so a power cut mustn't bring one back.
   claim before Store.save_total(_, _) { io.Folder.sync(_, _) returned _ }
 
+  // Once a damaged file is gone, nobody else can warn of it, so that can't wait for the fold's end.
+  claim before io.Folder.remove(_, _, _) {
+    last writer_files.scan returned scan and writer_files.warn_of_damage(scan.damaged) returned _
+  }
+
   opened.writers.sync()
   total = opened.load_total()
   scan = writer_files.scan(opened.writers)
+  writer_files.warn_of_damage(scan.damaged)
   next = total.fold(scan.files)
   if next.folded.is_empty() and total.folded.is_empty() { return scan.damaged }
 

@@ -65,15 +65,14 @@ fn run(command: Command) -> u8 {
       steps = report.by_step(seen.tally, seen.under_way)
       text = if output.json { report.to_json(steps) } else { report.to_text(steps) }
       io.with_stdout(add => add(text))
-      warn_of(seen.damaged)
+      writer_files.warn_of_damage(seen.damaged)
+      exit_code_for(seen.damaged)
     }
-    :fold(folder) => warn_of(fold.run(folder.path()))
+    :fold(folder) => exit_code_for(fold.run(folder.path()))
   }
 }
 
-// Returns the exit code.
-fn warn_of(damaged: [Text]) -> u8 {
-  for file in damaged { Log.line("counters: left out the damaged lines of {file}") }
+fn exit_code_for(damaged: [Text]) -> u8 {
   if damaged.is_empty() { 0 } else { exit_partial }
 }
 

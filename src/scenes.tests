@@ -1,6 +1,8 @@
 // Helpers for the tests that run the real main on a simulated machine.
 import io
-import server/scenarios { CommandResult, HostProcess, main_host, run_command, start_command, wait }
+import server/scenarios {
+  CommandResult, HostProcess, main_host, read_file, run_command, start_command, wait, write_file,
+}
 import ./main
 
 // Runs a scene on a machine that has an empty store in the folder s.
@@ -31,6 +33,14 @@ pub fn feed(writer: HostProcess, lines: Str) {
 }
 
 pub fn writers_files() -> List<Text> { main_host().run_function(() => io.list_names("s/writers")) }
+
+// Replaces the text of the only writer's file, and returns its path.
+pub fn rewrite_file(change: fn(Str) -> Text) -> Text {
+  [name] = writers_files() else panic("expected one file")
+  path = "s/writers/{name}"
+  write_file(path, change(read_file(path) else panic("it was listed")))
+  path
+}
 
 // Returns the report's rows, without their padding or the heading.
 pub fn report() -> List<Text> {

@@ -1,17 +1,11 @@
 import server/scenarios {
   CommandResult, power_loss, read_file, remove_file, run_command, wait, write_file,
 }
-import ./scenes { feed, record, report, rows_of, signups, start_writer, with_store, writers_files }
+import ./scenes {
+  feed, record, report, rewrite_file, rows_of, signups, start_writer, with_store, writers_files,
+}
 
 with scenarios
-
-// Replaces the text of the only writer's file, and returns its path.
-fn rewrite_file(change: fn(Str) -> Text) -> Text {
-  [name] = writers_files() else panic("expected one file")
-  path = "s/writers/{name}"
-  write_file(path, change(read_file(path) else panic("it was listed")))
-  path
-}
 
 test "a report sums writers that are alive, have finished or were killed" {
   with_store(() => {

@@ -49,6 +49,8 @@ pub data Scan { files: List<WriterFile> = [], damaged: List<Text> = [] }
 
 // Reads every writer's file, without holding any writer up.
 pub fn scan(folder: io.Folder) -> Scan {
+  claim if succeeds and checksums.unseal returned none { not result.damaged.is_empty() }
+
   var found = Scan {}
   for name in list_logs(folder) {
     file = open_unless_removed(folder, name) else continue
@@ -64,6 +66,10 @@ fn Scan.read_log(edit self, folder: io.Folder, name: Str, file: io.File) {
 
   // Otherwise a power cut could take back what the caller is about to show.
   claim if succeeds { io.File.sync(_) returned _ }
+
+  // A line that fails its checksum is never left out silently.
+  claim if checksums.unseal returned none { @damaged.has(file.name) }
+  claim every path in old @damaged { @damaged.has(path) }
 
   var found = WriterFile { name, is_alive: is_locked(file), tally: Tally() }
   var reader = file.reader(), lines = streams.LineReader.new(system.no_limit)
@@ -82,6 +88,12 @@ fn Scan.read_log(edit self, folder: io.Folder, name: Str, file: io.File) {
 
   file.sync()
   @files.push(found)
+}
+
+pub fn warn_of_damage(damaged: [Text]) {
+  claim Log.line.calls.size == damaged.size
+
+  for path in damaged { Log.line("counters: left out the damaged lines of {path}") }
 }
 
 // Removes the empty files of writers that died as they started.
