@@ -1,20 +1,48 @@
 // The fold command: it moves dead writers' figures into the permanent total.
 import io
 import ./store { Store }
+import ./tally { Key }
 import ./writer_files
 
 // Warns of the files that have damaged lines, and returns their paths.
 pub fn run(path: Path) -> List<Text> {
+  claim before fold_logs(target, turn) {
+    any io.Folder.lock(folder, _, is_shared) returned lock {
+      identical(lock, turn) and identical(folder, target.writers) and not is_shared
+    }
+  }
+
   opened = store.open_to_edit(path)
 
   // Folds take turns. Writers and reports never ask for this lock.
-  _turn = opened.writers.lock()
-  damaged = fold_logs(opened)
+  turn = opened.writers.lock()
+  damaged = fold_logs(opened, turn)
   writer_files.remove_abandoned_drafts(opened.writers)
   damaged
 }
 
-fn fold_logs(opened: Store) -> List<Text> {
+// It borrows the turn, so that the lock can't be dropped between loading the total and saving it.
+fn fold_logs(opened: Store, _turn: io.Lock) -> List<Text> {
+  // What's saved is the fold of the total and the files that were read during this turn.
+  claim before Store.save_total(_, saved) {
+    last Store.load_total returned loaded
+      and last writer_files.scan returned scan
+      and identical(saved, loaded.fold(scan.files))
+  }
+
+  // So no figure in the saved total is lower than it was.
+  claim before Store.save_total(_, saved) {
+    last Store.load_total returned loaded
+      and every key: Key { saved.tally.get(key) >= loaded.tally.get(key) }
+  }
+
+  // A fold that succeeds has removed every dead writer's file that it found.
+  claim if succeeds {
+    last writer_files.scan returned scan and every file in scan.files {
+      file.is_alive or io.Folder.remove(_, file.name, _) returned _
+    }
+  }
+
   // A file is removed only once a total that names it has been saved.
   claim before io.Folder.remove(_, name, _) {
     last Store.save_total(_, saved) returned _ and saved.folded.has(name)

@@ -158,6 +158,20 @@ test "a report is right, without waiting, between any two steps of a fold" {
   })
 }
 
+// Without turns, the first fold would save a total that lacks the file that the second one removed.
+test "a fold loses nothing if a writer and another fold come between any two of its steps" {
+  with_writers(() => {
+    operation = each(1..=max_file_operations)
+    (_, other) = sim.pause_at_file_operation(operation, 5s, fold, _ => {
+      record("count signup pix 16\n")
+      fold()
+    })
+
+    expect signups() == if other is none { 15 } else { 31 }
+    if operation == max_file_operations { expect other is none }
+  })
+}
+
 test "a writer loses nothing if a fold comes between any two of its steps" {
   with_store(() => {
     operation = each(1..=max_file_operations)

@@ -35,6 +35,10 @@ claim never uses store.Store.save_total except [fold.fold_logs]
 claim never uses io.Folder.remove except [fold.fold_logs, writer_files.remove_abandoned_drafts]
 
 // Those rules can't be evaded by another call that changes files.
+claim never uses fold.fold_logs except [fold.run]
+claim never uses store.save except [store.create, store.Store.save_total, store.Store.admit_labels]
+claim never uses io.File.add except [store.save, writer_files.Writer.append]
+
 claim never uses files except [
   files.read,
   store.create,

@@ -32,6 +32,11 @@ pub type Store { folder: io.Folder, pub readonly writers: io.Folder }
 
 // Makes a store, or finishes one whose making was interrupted. It leaves a whole one as it is.
 pub fn create(path: Path, max_labels: Limit, ranges: Ranges) {
+  // It replaces no file, and puts none in place of one that a whole store has lost.
+  claim before io.Folder.save(_, name, _, _, _) {
+    io.Folder.exists(_, name) returned false and io.Folder.exists(_, "writers") returned false
+  }
+
   folder = io.Folder.open_or_create(path)
   _lock = folder.lock()
 
@@ -66,9 +71,20 @@ fn open(take folder: io.Folder) -> Store {
 }
 
 // A total that's missing or damaged is a failure. Taking it for zero would make every figure fall.
-pub fn Store.load_total(self) -> Total { load<Total>(@folder, total_name) }
+pub fn Store.load_total(self) -> Total {
+  claim if succeeds {
+    last load<Total>(_, name) returned total and name == "total" and identical(result, total)
+  }
 
-pub fn Store.save_total(self, total: Total) { save(@folder, total_name, total) }
+  load<Total>(@folder, total_name)
+}
+
+pub fn Store.save_total(self, total: Total) {
+  claim before save<Total>(_, name, value) { name == "total" and identical(value, total) }
+  claim if succeeds { save<Total> returned _ }
+
+  save(@folder, total_name, total)
+}
 
 pub fn Store.load_ranges(self) -> Ranges { load<Ranges>(@folder, ranges_name) }
 
@@ -107,5 +123,8 @@ pub fn decode<T: Json + Owned>(folder: io.Folder, name: Str, body: [u8]) -> T {
 }
 
 fn save<T: Json>(folder: io.Folder, name: Str, value: T) {
+  claim before io.Folder.save(_, path, _, _, is_durable) { path == name and is_durable }
+  claim if succeeds { io.Folder.save returned _ }
+
   folder.save(name, "{checksums.seal(name, json.encode(value))}\n")
 }
