@@ -2,13 +2,11 @@ import sim
 import tasks
 import server/scenarios { CommandResult, power_loss, read_file, run_command, wait, write_file }
 import ./scenes {
-  feed, fold, record, report, rewrite_file, signups, start_writer, with_store, writers_files,
+  feed, fold, max_file_operations, record, report, rewrite_file, signups, start_writer, with_store,
+  writers_files,
 }
 
 with scenarios
-
-// More than any of these scenes' commands makes.
-const max_file_operations = 90
 
 // Leaves 15 sign-ups: 1 in the total, 2 from a finished writer, 4 from a killed one and 8 from a
 // living one.

@@ -17,16 +17,35 @@ pub fn Labels.has(self, step: Str, name: Str) -> Bool {
   @by_step.get(step) is some(names) and names.has(name)
 }
 
+// The overflow group needs no place.
+pub spec fn Labels.shows(self, key: Key) -> Bool {
+  if key.label is :named(name) { @has(key.step, name) }
+}
+
+pub spec fn Labels.is_full(self, step: Text) -> Bool { (@by_step.get(step)?.size else 0) == @limit }
+
+pub spec fn Labels.keeps_places_of(self, earlier: Labels) -> Bool {
+  @limit == earlier.limit and every step: Text, name: Text {
+    if earlier.has(step, name) { @has(step, name) }
+  }
+}
+
 // Returns true if the key's label has no place yet, but could get one. Places are never given up,
 // so if this is false of an old copy of the labels, it's false of the latest too.
 pub fn Labels.has_room_for(self, key: Key) -> Bool {
+  claim result == (not @shows(key) and not @is_full(key.step))
+
   :named(name) = key.label else return false
   not @has(key.step, name) and (@by_step.get(key.step)?.size else 0) < @limit
 }
 
 // Gives the key's label a place, if there's room.
-pub fn Labels.admit(edit self, key: Key) {
+fn Labels.admit(edit self, key: Key) {
   claim @limit == old @limit
+  claim every step: Text {
+    if (old self).is_full(step) { @is_full(step) }
+  }
+
   claim every step: Text, name: Text {
     @has(step, name)
       == ((old self).has(step, name)
@@ -35,6 +54,56 @@ pub fn Labels.admit(edit self, key: Key) {
 
   :named(name) = key.label else return
   if @has_room_for(key) { @by_step.get_or_insert(key.step, Set()).add(name) }
+}
+
+// Returns the labels after these keys have arrived, in this order.
+pub fn Labels.admitting(self, keys: [Key]) -> Labels {
+  claim result.keeps_places_of(self)
+
+  // A label is left out only if its step is full.
+  claim every key in keys { result.shows(key) or result.is_full(key.step) }
+
+  // A new place goes only to a label that arrived.
+  claim every step: Text, name: Text {
+    if result.has(step, name) { @has(step, name) or has_arrived(keys, step, name) }
+  }
+
+  // No label gets a place ahead of an earlier one that's left out.
+  claim every at, key in keys {
+    every name: Text {
+      if not result.shows(key) and result.has(key.step, name) {
+        @has(key.step, name) or has_arrived(keys[..at], key.step, name)
+      }
+    }
+  }
+
+  var labels = copy self
+  for done, key in keys {
+    invariant labels.keeps_places_of(self)
+    invariant every earlier in keys[..done] {
+      labels.shows(earlier) or labels.is_full(earlier.step)
+    }
+
+    invariant every step: Text, name: Text {
+      if labels.has(step, name) { @has(step, name) or has_arrived(keys[..done], step, name) }
+    }
+
+    invariant every at in 0..done {
+      every name: Text {
+        if not labels.shows(keys[at]) and labels.has(keys[at].step, name) {
+          @has(keys[at].step, name) or has_arrived(keys[..at], keys[at].step, name)
+        }
+      }
+    }
+
+    labels.admit(key)
+  }
+
+  labels
+}
+
+spec fn has_arrived(keys: [Key], step: Text, name: Text) -> Bool {
+  any key in keys { key.step == step and key.label == :named(name) }
 }
 
 // Moves the amounts of the labels that have no place into their steps' overflow groups.

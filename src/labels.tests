@@ -1,7 +1,9 @@
 import sim
 import tasks
 import server/scenarios { CommandResult, HostProcess, power_loss, run_command }
-import ./scenes { feed, fold, record, report, rows_of, start_writer, with_store }
+import ./scenes {
+  feed, fold, max_file_operations, record, report, rows_of, start_writer, with_store,
+}
 
 with scenarios
 
@@ -85,6 +87,23 @@ test "of the writers that race for the last place, one gets it" {
     _ = simulate(only: [], () => tasks.map_index(3, i => record("count signup label{i}\n")))
     rows = report()
     expect rows.size == 3 and rows[0] == "signup (all) 3 0" and rows[2] == "signup (overflow) 2 0"
+  })
+}
+
+test "a label keeps its place if another writer comes between any two of its writer's steps" {
+  with_store("--max-labels 1", () => {
+    operation = each(1..=max_file_operations)
+    (_, other) = sim.pause_at_file_operation(
+      operation,
+      5s,
+      () => record("count signup pix\n"),
+      _ => record("count signup card\n"),
+    )
+    if other is none { record("count signup card\n") }
+    record("count signup pix\ncount signup card\n")
+    rows = report()
+    expect rows.size == 3 and rows[0] == "signup (all) 4 0" and rows[2] == "signup (overflow) 2 0"
+    if operation == max_file_operations { expect other is none }
   })
 }
 

@@ -36,7 +36,8 @@ claim never uses io.Folder.remove except [fold.fold_logs, writer_files.remove_ab
 
 // Those rules can't be evaded by another call that changes files.
 claim never uses fold.fold_logs except [fold.run]
-claim never uses store.save except [store.create, store.Store.save_total, store.Store.admit_labels]
+claim never uses store.save except [store.create, store.Store.save_total, store.Store.admit_in_turn]
+claim never uses store.Store.admit_in_turn except [store.Store.admit_labels]
 claim never uses io.File.add except [store.save, writer_files.Writer.append]
 
 claim never uses files except [

@@ -5,6 +5,9 @@ import server/scenarios {
 }
 import ./main
 
+// More than any one command makes in these scenes.
+pub const max_file_operations = 90
+
 // Runs a scene on a machine that has an empty store in the folder s.
 pub fn with_store(settings: Str = "", scene: fn()) {
   scenarios.run(main.main, autostart: false, () => {

@@ -89,6 +89,14 @@ pub fn Store.save_total(self, total: Total) {
 pub fn Store.load_ranges(self) -> Ranges { load<Ranges>(@folder, ranges_name) }
 
 pub fn Store.load_labels(self) -> Labels {
+  claim if succeeds {
+    last load<Labels>(_, name) returned loaded and name == "labels" and identical(result, loaded)
+  }
+
+  claim if succeeds {
+    after load<Labels> returned _ { io.Folder.sync returned _ }
+  }
+
   labels = load<Labels>(@folder, labels_name)
 
   // Whoever saved them may not have synced yet. If a power cut took a place back after it was used,
@@ -99,13 +107,44 @@ pub fn Store.load_labels(self) -> Labels {
 
 // Gives places to these keys' labels, in order, while there's room. Returns the latest labels.
 pub fn Store.admit_labels(self, keys: [Key]) -> Labels {
-  _turn = @folder.lock()
-  var labels = @load_labels()
-  if keys.any(key => labels.has_room_for(key)) {
-    for key in keys { labels.admit(key) }
-    save(@folder, labels_name, labels)
+  claim before Store.admit_in_turn(_, passed, turn) {
+    passed == keys and any io.Folder.lock(folder, _, is_shared) returned lock {
+      identical(lock, turn) and identical(folder, @folder) and not is_shared
+    }
   }
 
+  claim if succeeds {
+    last Store.admit_in_turn returned labels and identical(result, labels)
+  }
+
+  @admit_in_turn(keys, @folder.lock())
+}
+
+// It borrows the turn, so that the lock can't be dropped between loading the labels and saving
+// them.
+fn Store.admit_in_turn(self, keys: [Key], _turn: io.Lock) -> Labels {
+  // The labels that are saved keep every place that the loaded ones had.
+  claim before save<Labels>(_, name, saved) {
+    name == "labels"
+      and last Store.load_labels returned loaded
+      and saved.keeps_places_of(loaded)
+      and identical(saved, loaded.admitting(keys))
+  }
+
+  // A writer is never told of a place that isn't on the disk.
+  claim if succeeds {
+    (last Store.load_labels returned loaded and identical(result, loaded))
+      or any save<Labels>(_, _, saved) returned _ { identical(result, saved) }
+  }
+
+  claim if succeeds {
+    every key in keys { result.shows(key) or result.is_full(key.step) }
+  }
+
+  loaded = @load_labels()
+  if not keys.any(key => loaded.has_room_for(key)) { return loaded }
+  labels = loaded.admitting(keys)
+  save(@folder, labels_name, labels)
   labels
 }
 
