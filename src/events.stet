@@ -18,8 +18,42 @@ pub table Problem | message: Str {
   unfinished      | "the last line has no newline, so it may have been cut short"
 }
 
+// The forms of a line that README.md gives.
+spec fn spells(words: [List<u8>], event: Event) -> Bool {
+  [verb, step, label, ..] = words else return false
+  step == event.step.bytes and label == event.label.bytes and match event.action {
+    :count(increment) => verb == "count".bytes
+      and if words.size == 3 {
+        increment == 1
+      } else {
+        words.size == 4 and words[3].parse_digits(10) == increment
+      }
+    :time(elapsed) => verb == "time".bytes
+      and words.size == 4
+      and words[3].utf8() is some(duration)
+      and time.parse_duration(duration) == elapsed
+    :begin => verb == "begin".bytes and words.size == 3
+    :end => verb == "end".bytes and words.size == 3
+  }
+}
+
 // Returns none for a blank line.
 pub fn parse(line: [u8]) -> Event? {
+  // An event says what the line's words do, and only a line with no words is passed over.
+  claim if succeeds {
+    line.utf8() is some(text) and match result {
+      some(event) => spells(text.word_list(), event)
+      none => text.word_list().size == 0
+    }
+  }
+
+  // A line in one of those forms is refused only for its names.
+  claim every event: Event {
+    if line.utf8() is some(text) and spells(text.word_list(), event) {
+      succeeds == (is_name(event.step) and is_name(event.label))
+    }
+  }
+
   text = line.utf8() else fail Problem.not_utf8
   words = text.words().list()
   if words.is_empty() { return none }

@@ -27,13 +27,24 @@ pub const default_bounds: List<Elapsed> = [
 ]
 
 pub fn Ranges.new(bounds: [Elapsed]) -> Ranges {
+  claim every point: Int {
+    result.bounds.has(point) == any bound in bounds { bound.micros() == point }
+  }
+
   var micros = bounds.map(bound => bound.micros()).sorted()
   micros.dedup()
   Ranges { bounds: micros }
 }
 
-spec fn Range.holds(self, micros: Int) -> Bool {
+pub spec fn Range.holds(self, micros: Int) -> Bool {
   (if @above is some(low) { low < micros }) and (if @up_to is some(high) { micros <= high })
+}
+
+// A store's ranges each run from one bound to the next.
+pub spec fn Ranges.has(self, range: Range) -> Bool {
+  (if range.above is some(low) { @bounds.has(low) })
+    and (if range.up_to is some(high) { @bounds.has(high) })
+    and every bound in @bounds { not range.holds(bound) or range.up_to == bound }
 }
 
 pub fn Ranges.range_of(self, elapsed: Duration) -> Range {
@@ -43,6 +54,11 @@ pub fn Ranges.range_of(self, elapsed: Duration) -> Range {
   claim if result.above is some(low) { @bounds.has(low) }
   claim if result.up_to is some(high) { @bounds.has(high) }
   claim every bound in @bounds { not result.holds(bound) or result.up_to == bound }
+
+  // It's the only one of the store's ranges that the duration lies in.
+  claim every range: Range {
+    (@has(range) and range.holds(elapsed.micros())) == (range == result)
+  }
 
   Range {
     above: @bounds.last_where(bound => bound < elapsed.micros()),
