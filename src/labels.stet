@@ -106,19 +106,23 @@ spec fn has_arrived(keys: [Key], step: Text, name: Text) -> Bool {
   any key in keys { key.step == step and key.label == :named(name) }
 }
 
-// Moves the amounts of the labels that have no place into their steps' overflow groups.
-pub fn Labels.regroup(self, tally: Tally) -> Tally {
+pub spec fn Labels.is_grouping(self, tally: Tally, grouped: Tally) -> Bool {
   // No step's total changes, whether of its counts or in any timing range.
-  claim every step: Text, measure: Measure {
-    result.step_total(step, measure) == tally.step_total(step, measure)
+  keeps_totals = every step: Text, measure: Measure {
+    grouped.step_total(step, measure) == tally.step_total(step, measure)
   }
 
   // A label that has a place keeps exactly its own amount, and no other label is named.
-  claim every key: Key {
+  keeps_totals and every key: Key {
     if key.label is :named(name) {
-      result.get(key) == if @has(key.step, name) { tally.get(key) } else { 0 }
+      grouped.get(key) == if @has(key.step, name) { tally.get(key) } else { 0 }
     }
   }
+}
+
+// Moves the amounts of the labels that have no place into their steps' overflow groups.
+pub fn Labels.regroup(self, tally: Tally) -> Tally {
+  claim @is_grouping(tally, result)
 
   var grouped = Tally()
   entries = tally.amounts.entry_list()

@@ -38,6 +38,7 @@ claim never uses io.Folder.remove except [fold.fold_logs, writer_files.remove_ab
 claim never uses fold.fold_logs except [fold.run]
 claim never uses store.save except [store.create, store.Store.save_total, store.Store.admit_in_turn]
 claim never uses store.Store.admit_in_turn except [store.Store.admit_labels]
+claim never uses writer_files.Writer.append except [record.Session.write]
 claim never uses io.File.add except [store.save, writer_files.Writer.append]
 
 claim never uses files except [

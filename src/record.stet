@@ -45,7 +45,28 @@ pub fn run(path: Path) -> Bool {
 
 // The lines that arrive together are written together, before more are waited for.
 fn Session.record(edit self, lines: [u8]) {
+  // Each line is applied once, in order, and then all that they added is written.
+  claim before Session.apply(_, line) {
+    lines.parts('\n').get(Session.apply.calls.size) is some(next) and line == next
+  }
+
+  claim before Recorder.take_batch(_) { Session.apply.calls.size == lines.parts('\n').size }
+  claim before Session.write(_, batch) {
+    last Recorder.take_batch returned taken and identical(batch, taken)
+  }
+
+  claim if succeeds {
+    Recorder.take_batch.calls.size == 1
+      and Session.write.calls.size == 1
+      and Session.write returned _
+  }
+
+  // A wrong line shows in the exit code.
+  claim @has_refused == (old @has_refused or Session.apply failed _)
+
   for line in lines.split('\n') {
+    invariant @has_refused == (old @has_refused or Session.apply failed _)
+
     @line_number += 1
     @apply(line) catch problem { @refuse(problem) }
   }
@@ -54,10 +75,37 @@ fn Session.record(edit self, lines: [u8]) {
 }
 
 fn Session.apply(edit self, line: [u8]) {
+  claim if succeeds {
+    last events.parse(parsed) returned found and parsed == line and match found {
+      some(event) => @recorder.pending == old @recorder.pending + [event]
+      none => identical(@recorder, old @recorder)
+    }
+  }
+
+  claim if fails { identical(@recorder, old @recorder) }
+
   if events.parse(line) is some(event) { @recorder.apply(event) }
 }
 
 fn Session.write(edit self, batch: RawBatch) {
+  claim Writer.append.calls.size <= 1
+  claim if succeeds {
+    last Writer.append(_, written) returned _
+      and @labels.is_grouping(batch.added, written.added)
+      and @labels.is_grouping(batch.under_way, written.under_way)
+  }
+
+  // A label that arrived is sent to overflow only if its step is full.
+  claim if succeeds {
+    every key in batch.arrivals { @labels.shows(key) or @labels.is_full(key.step) }
+  }
+
+  // The places are asked for in order of arrival, and are saved before anything is written under
+  // them.
+  claim before Store.admit_labels(_, keys) { keys == batch.arrivals and Writer.append never called }
+  claim identical(@labels, old @labels)
+    or (last Store.admit_labels returned latest and identical(@labels, latest))
+
   if batch.arrivals.any(key => @labels.has_room_for(key)) {
     @labels = @store.admit_labels(batch.arrivals)
   }
