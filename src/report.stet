@@ -2,36 +2,113 @@
 import json
 import unicode
 import ./ranges { Range }
-import ./tally { Amount, Key, Label, Tally }
+import ./tally { Amount, Key, Label, Measure, Tally }
 
 pub data Figures { count: Amount = 0, under_way: Amount = 0, timings: Map<Range, Amount> = Map() }
 
-pub data Step { name: Text, all: Figures = Figures {}, labels: Map<Label, Figures> = Map() }
+// For the claims: one of the numbers that a report shows for a label.
+spec type Column = amount(Measure) | under_way
+
+spec fn Figures.get(self, column: Column) -> Int {
+  match column {
+    :amount(:count) => @count
+    :amount(:took(range)) => @timings.get(range) else 0
+    :under_way => @under_way
+  }
+}
+
+// The part of a column that comes from one key of the sums.
+spec fn share(column: Column, key: Key, tally: Tally, under_way: Tally) -> Int {
+  match column {
+    :amount(measure) => if key.measure == measure { tally.get(key) } else { 0 }
+    :under_way => if key.measure is :count { under_way.get(key) } else { 0 }
+  }
+}
 
 fn Figures.add(edit self, key: Key, tally: Tally, under_way: Tally) {
-  @under_way += under_way.get(key)
+  claim every column: Column {
+    @get(column) == (old self).get(column) + share(column, key, tally, under_way)
+  }
+
   match key.measure {
-    :count => @count += tally.get(key)
+    :count => {
+      @count += tally.get(key)
+      @under_way += under_way.get(key)
+    }
     :took(range) => @timings.get_or_insert(range, 0) += tally.get(key)
   }
 }
 
 // Returns the ranges that have any durations in them, quickest first.
 fn Figures.ranges(self) -> List<Range> {
+  claim is_permutation(result, @timings.keys())
+
   @timings.keys().sorted_by(range => range.above else Int.min_value())
 }
 
-// Returns the steps, and each step's labels, in order of name. An overflow group comes last.
-pub fn by_step(tally: Tally, under_way: Tally) -> List<Step> {
-  var steps = Map<Text, Step>()
-  keys = Set.of(tally.amounts.keys() + under_way.amounts.keys()).into_list()
-  for key in keys.sorted_by(position) {
-    edit step = steps.get_or_insert(key.step, Step { name: key.step })
-    step.all.add(key, tally, under_way)
-    step.labels.get_or_insert(key.label, Figures {}).add(key, tally, under_way)
+pub type Step { all: Figures = Figures {}, labels: Map<Label, Figures> = Map() }
+  claim every column: Column {
+    @all.get(column) == @labels.values().sum(figures => figures.get(column))
   }
 
-  steps.values()
+spec fn Step.get(self, label: Label, column: Column) -> Int {
+  if @labels.get(label) is some(figures) { figures.get(column) } else { 0 }
+}
+
+fn Step.add(edit self, key: Key, tally: Tally, under_way: Tally) {
+  claim every label: Label, column: Column {
+    @get(label, column)
+      == (old self).get(label, column)
+        + if label == key.label { share(column, key, tally, under_way) } else { 0 }
+  }
+
+  @all.add(key, tally, under_way)
+  @labels.get_or_insert(key.label, Figures {}).add(key, tally, under_way)
+}
+
+// What a report has in one column of the row for the key's step and label, or 0 if it has no such
+// row.
+spec fn shown(steps: Map<Text, Step>, key: Key, column: Column) -> Int {
+  if steps.get(key.step) is some(step) { step.get(key.label, column) } else { 0 }
+}
+
+// Returns the steps, and each step's labels, in order of name. An overflow group comes last.
+pub fn by_step(tally: Tally, under_way: Tally) -> Map<Text, Step> {
+  claim every key: Key { shown(result, key, :amount(key.measure)) == tally.get(key) }
+  claim every key: Key {
+    if key.measure is :count { shown(result, key, :under_way) == under_way.get(key) }
+  }
+
+  var steps = Map<Text, Step>()
+  keys = keys_in_order(tally, under_way)
+  for done, key in keys {
+    invariant every other: Key {
+      shown(steps, other, :amount(other.measure))
+        == if keys[..done].has(other) { tally.get(other) } else { 0 }
+    }
+
+    invariant every other: Key {
+      if other.measure is :count {
+        shown(steps, other, :under_way)
+          == if keys[..done].has(other) { under_way.get(other) } else { 0 }
+      }
+    }
+
+    prove not keys[..done].has(key)
+    steps.get_or_insert(key.step, Step {}).add(key, tally, under_way)
+  }
+
+  steps
+}
+
+fn keys_in_order(tally: Tally, under_way: Tally) -> List<Key> {
+  claim result.all_distinct(key => key)
+  claim every key: Key {
+    result.has(key) == (tally.amounts.has(key) or under_way.amounts.has(key))
+  }
+
+  keys = Set.of(tally.amounts.keys() + under_way.amounts.keys()).into_list()
+  keys.sorted_by(position)
 }
 
 fn position(key: Key) -> (Text, Bool, Text) {
@@ -47,19 +124,29 @@ fn label_text(label: Label) -> Text {
 
 // Returns a step's rows, each with the text for its label column.
 fn Step.rows(self) -> List<(Text, Figures)> {
+  claim result.size == 1 + @labels.size and result[0].0 == "(all)"
+  claim every at, entry in @labels.entry_list() {
+    result[1 + at].0 == label_text(entry.key) and identical(result[1 + at].1, entry.value)
+  }
+
+  // The first row is the sum of the others.
+  claim every column: Column {
+    result[0].1.get(column) == result[1..].sum(row => row.1.get(column))
+  }
+
   var rows: List<(Text, Figures)> = [("(all)", @all)]
   for label, figures in @labels { rows.push((label_text(label), figures)) }
   rows
 }
 
-pub fn to_text(steps: [Step]) -> Text {
+pub fn to_text(steps: Map<Text, Step>) -> Text {
   var counts: List<List<Text>> = [["STEP", "LABEL", "COUNT", "UNDER WAY"]]
   var timings: List<List<Text>> = [["STEP", "LABEL", "TOOK", "TIMES"]]
-  for step in steps {
+  for name, step in steps {
     for (label, figures) in step.rows() {
-      counts.push([step.name, label, "{figures.count}", "{figures.under_way}"])
+      counts.push([name, label, "{figures.count}", "{figures.under_way}"])
       for range in figures.ranges() {
-        timings.push([step.name, label, range.describe(), "{figures.timings[range]}"])
+        timings.push([name, label, range.describe(), "{figures.timings[range]}"])
       }
     }
   }
@@ -70,16 +157,16 @@ pub fn to_text(steps: [Step]) -> Text {
 }
 
 // Amounts are written with `raw`, since the library would put an i128 in quotes.
-pub fn to_json(steps: [Step]) -> Text {
+pub fn to_json(steps: Map<Text, Step>) -> Text {
   "{json.object().raw_list("steps", steps.map(step_json)).finish()}\n"
 }
 
-fn step_json(step: Step) -> Text {
+fn step_json(name: Text, step: Step) -> Text {
   labels = step.labels.map((label, figures) => {
     figures.put_in(json.object().text("label", label_text(label))).finish()
   })
 
-  step.all.put_in(json.object().text("step", step.name)).raw_list("labels", labels).finish()
+  step.all.put_in(json.object().text("step", name)).raw_list("labels", labels).finish()
 }
 
 fn Figures.put_in(self, take object: json.Writer) -> json.Writer {
