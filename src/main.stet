@@ -59,6 +59,13 @@ const exit_partial: u8 = 1  // The work was done, apart from what standard error
 const exit_failed: u8 = 3
 
 fn run(command: Command) -> u8 {
+  // A report arranges the sums that it has just read.
+  claim before report.by_step(tally, under_way) {
+    last snapshot.read returned seen
+      and identical(tally, seen.tally)
+      and identical(under_way, seen.under_way)
+  }
+
   match command {
     :init(folder, settings) => {
       bounds = if settings.bounds.is_empty() { ranges.default_bounds } else { settings.bounds }

@@ -2,8 +2,8 @@
 // fold that's been suspended can't hold it up.
 import io
 import ./store { Store }
-import ./tally { Tally }
-import ./total { Total, WriterFile, under_way }
+import ./tally { Key, Tally }
+import ./total { Total, WriterFile, figure, under_way }
 import ./writer_files
 
 pub data Snapshot { tally: Tally, under_way: Tally, damaged: List<Text> }
@@ -11,6 +11,19 @@ pub data Snapshot { tally: Tally, under_way: Tally, damaged: List<Text> }
 pub fn read(path: Path) -> Snapshot {
   // A report changes nothing in the store.
   claim never uses files except [files.read, io.File.lock, io.File.sync]
+
+  // The order that `matching_total` relies on.
+  claim before Store.load_total(_) { writer_files.scan returned _ }
+  claim before matching_total(_, files) {
+    last writer_files.scan returned scan and identical(files, scan.files)
+  }
+
+  claim if succeeds {
+    any matching_total(_, files) returned total {
+      identical(result.under_way, under_way(files))
+        and every key: Key { result.tally.get(key) == figure(total, files, key) }
+    }
+  }
 
   opened = store.open_to_read(path)
   var scan = writer_files.scan(opened.writers)
@@ -30,6 +43,19 @@ pub fn read(path: Path) -> Snapshot {
 // A file that went in between could be either, so the total is read again. Each round drops a file,
 // so this ends however busy the folds are.
 fn matching_total(opened: Store, edit files: List<WriterFile>) -> Total {
+  // The files that are kept were still there after the total was read.
+  claim if succeeds {
+    last Store.load_total returned total and identical(result, total)
+  }
+
+  claim if succeeds {
+    after Store.load_total returned _ { writer_files.list_logs returned _ }
+  }
+
+  claim if succeeds {
+    last writer_files.list_logs returned names and every file in files { names.has(file.name) }
+  }
+
   loop {
     total = opened.load_total()
     remaining = Set.of(writer_files.list_logs(opened.writers))
