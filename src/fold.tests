@@ -1,6 +1,7 @@
 import sim
 import tasks
 import server/scenarios { CommandResult, power_loss, read_file, run_command, wait, write_file }
+import ./checksums
 import ./scenes {
   feed, fold, max_file_operations, record, report, rewrite_file, signups, start_writer, with_store,
   writers_files,
@@ -101,6 +102,17 @@ test "a fold warns of a living writer's damaged file too, and leaves it" {
     warning = "counters: left out the damaged lines of {path}\n"
     expect run_command("fold s") == CommandResult { exit_code: 1, stderr: warning }
     expect writers_files().size == 1
+  })
+}
+
+test "a fold keeps a file with a sound line that it can't understand, as from a newer version" {
+  with_store(() => {
+    record("count signup pix\n")
+    name = writers_files()[0]
+    path = rewrite_file(text => "{text}{checksums.seal(name, "[]")}\n")
+    result = run_command(each("fold s", "report s"))
+    expect result.exit_code == 3 and result.stdout == "" and result.stderr.contains(path)
+    expect writers_files() == [name]
   })
 }
 

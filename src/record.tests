@@ -1,7 +1,11 @@
+import sim
 import server/scenarios {
-  CommandResult, read_file, run_command, set_disk_fault, start_command, wait,
+  CommandResult, power_loss, read_file, remove_file, write_file, run_command, set_disk_fault,
+  start_command, wait,
 }
-import ./scenes { feed, record, report, start_writer, with_store, writers_files }
+import ./scenes {
+  feed, fold, max_file_operations, record, report, signups, start_writer, with_store, writers_files,
+}
 
 with scenarios
 
@@ -72,5 +76,59 @@ test "a writer that can't write says so at once, but keeps the script's pipe ope
 
     writer.close_input()
     expect writer.wait_for_exit(1s) == 3
+  })
+}
+
+test "a power cut keeps the good lines of a writer that refused a wrong one" {
+  with_store(() => {
+    expect run_command("record s", input: "nonsense\ncount signup pix\n").exit_code == 1
+    power_loss()
+    expect signups() == 1
+  })
+}
+
+test "a writer doesn't make up the labels or the ranges if they're lost or damaged" {
+  with_store(() => {
+    path = each("s/labels", "s/ranges")
+    if each(true, false) { remove_file(path) } else { write_file(path, "") }
+    result = run_command("record s", input: "time signup pix 1s\n")
+    expect result.exit_code == 3 and result.stderr.contains(path)
+    expect report().is_empty()
+  })
+}
+
+fn record_without_waiting(lines: Str) {
+  started = Clock.monotonic()
+  record(lines)
+  expect Clock.monotonic() - started < 1s
+}
+
+test "a writer that needs no new place doesn't wait for one that's taking a place" {
+  with_store("--max-labels 1", () => {
+    record("count signup pix\n")
+    operation = each(1..=max_file_operations)
+    (_, other) = sim.pause_at_file_operation(
+      operation,
+      1m,
+      () => record("count login pix\n"),
+      _ => record_without_waiting("count signup pix\ncount signup card\n"),
+    )
+    expect signups() == if other is none { 1 } else { 3 }
+    if operation == max_file_operations { expect other is none }
+  })
+}
+
+test "a writer doesn't wait for a fold, even to take a place" {
+  with_store(() => {
+    record("count signup pix\n")
+    operation = each(1..=max_file_operations)
+    (_, other) = sim.pause_at_file_operation(
+      operation,
+      1m,
+      fold,
+      _ => record_without_waiting("count signup card\n"),
+    )
+    expect signups() == if other is none { 1 } else { 2 }
+    if operation == max_file_operations { expect other is none }
   })
 }

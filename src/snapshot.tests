@@ -2,7 +2,8 @@ import server/scenarios {
   CommandResult, power_loss, read_file, remove_file, run_command, wait, write_file,
 }
 import ./scenes {
-  feed, record, report, rewrite_file, rows_of, signups, start_writer, with_store, writers_files,
+  feed, fold, record, report, rewrite_file, rows_of, signups, start_writer, with_store,
+  writers_files,
 }
 
 with scenarios
@@ -73,5 +74,25 @@ test "a total that's lost or damaged isn't taken for zero" {
     if each(true, false) { remove_file("s/total") } else { write_file("s/total", "") }
     result = run_command("report s")
     expect result.exit_code == 3 and result.stdout == "" and result.stderr.contains("s/total")
+  })
+}
+
+test "a report that meets a bad disk fails, and never shows other figures" {
+  with_store(() => {
+    record("count signup pix\n")
+    fold()
+    record("count signup pix 2\n")
+    _alive = start_writer("count signup pix 4\nbegin signup pix\n")
+    expect report() == ["signup (all) 7 1", "signup pix 7 1"]
+    sound = run_command("report s")
+    result = simulate(only: [:error], () => run_command("report s"))
+    if result.stderr == "" {
+      expect result == sound
+    } else if result.stderr.contains("standard output") {
+      // The output itself failed, which can happen before or after the figures are written.
+      expect result.exit_code == 3 and sound.stdout.starts_with(result.stdout)
+    } else {
+      expect result.exit_code == 3 and result.stdout == ""
+    }
   })
 }

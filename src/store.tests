@@ -1,4 +1,4 @@
-import server/scenarios { CommandResult, check_all_or_nothing, read_file, remove_file, run_command }
+import server/scenarios { CommandResult, check_concurrent, read_file, remove_file, run_command }
 import ./main
 import ./scenes { fold, record, signups, with_store }
 
@@ -36,5 +36,11 @@ test "a store whose making was interrupted can be made again" {
     expect run_command("init s") == CommandResult {}
     record("count signup pix\n")
     expect signups() == 1
+  })
+}
+
+test "of two that make a store at once with different settings, one is refused" {
+  scenarios.run(main.main, autostart: false, () => {
+    check_concurrent("init s --max-labels 1 --bound 1s", "init s --max-labels 2 --bound 2s")
   })
 }

@@ -23,6 +23,10 @@ pub type Writer { name: Text, file: io.File }
 
 // The file gets its real name only once it's locked, or it would look like a dead writer's.
 pub fn Writer.start(folder: io.Folder) -> Writer {
+  claim before io.Folder.rename_new {
+    last io.File.lock(_, _, is_shared) returned _ and not is_shared
+  }
+
   loop {
     id = uuid.v4(Random.bytes(16))
     (draft, name) = ("{id}{draft_suffix}", "{id}{log_suffix}")
@@ -64,6 +68,13 @@ fn Scan.read_log(edit self, folder: io.Folder, name: Str, file: io.File) {
   // The lock is tried first, so that a writer that's found dead has nothing left to write.
   claim before io.File.reader(_, _, _) { is_locked(_) returned _ }
 
+  claim if succeeds {
+    last is_locked returned is_alive
+      and @files.last() is some(added)
+      and added.name == name
+      and added.is_alive == is_alive
+  }
+
   // Otherwise a power cut could take back what the caller is about to show.
   claim if succeeds { io.File.sync(_) returned _ }
 
@@ -98,7 +109,9 @@ pub fn warn_of_damage(damaged: [Text]) {
 
 // Removes the empty files of writers that died as they started.
 pub fn remove_abandoned_drafts(folder: io.Folder) {
-  claim before io.Folder.remove(_, name, _) { name.ends_with(".new") }
+  claim before io.Folder.remove(_, name, _) {
+    name.ends_with(".new") and last is_locked returned false
+  }
 
   for name in folder.list_names() {
     if not is_named(name, draft_suffix) { continue }
@@ -122,6 +135,10 @@ fn is_named(name: Str, suffix: Str) -> Bool {
 
 // This asks for a shared lock, so that two readers can't take each other for the writer.
 fn is_locked(file: io.File) -> Bool {
+  // A writer is taken for dead only if its lock was really free, and never because of an error.
+  claim if succeeds and not result { io.File.lock returned _ }
+  claim if succeeds and result { io.File.lock failed io.Error { reason: :busy, .. } }
+
   file.lock(wait: 0s, shared: true) catch io.Error { reason: :busy, .. } { return true }
   false
 }
