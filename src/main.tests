@@ -1,5 +1,6 @@
 // Compares the whole program with a plain list of what the scripts have said.
-import server/scenarios { HostProcess, run_command, start_command, wait }
+import json { Json }
+import server/scenarios { HostProcess, read_file, run_command, start_command, wait }
 import ./scenes { feed, rows_of, signups_in, start_writer, with_store }
 
 type Script = first | second
@@ -51,6 +52,10 @@ fn Model.rows(self) -> List<Text> {
     }
   }
 
+  join_tables(counts, timings)
+}
+
+fn join_tables(counts: List<Text>, timings: List<Text>) -> List<Text> {
   if timings.is_empty() { counts } else { counts + ["", "STEP LABEL TOOK TIMES"] + timings }
 }
 
@@ -96,13 +101,56 @@ fn play(edit writers: [HostProcess], move: Move) {
   if move is :finish(script) | :kill(script) { writers[Int(script)] = start_writer("") }
 }
 
+data JsonReport is Json { steps: List<JsonStep> }
+
+data JsonStep is Json {
+  step: Text,
+  count: Int,
+  under_way: Int,
+  timings: List<JsonTiming>,
+  labels: List<JsonLabel>,
+}
+
+data JsonLabel is Json { label: Text, count: Int, under_way: Int, timings: List<JsonTiming> }
+data JsonTiming is Json { above_us: Int?, up_to_us: Int?, times: Int }
+
+// Returns the rows that the tables should have, if their one bound is 1s.
+fn rows_of_json(text: Str) -> List<Text> {
+  var counts = List<Text>(), timings = List<Text>()
+  for step in json.decode<JsonReport>(text).steps {
+    all = JsonLabel {
+      label: "(all)",
+      count: step.count,
+      under_way: step.under_way,
+      timings: step.timings,
+    }
+
+    for row in [all] + step.labels {
+      counts.push("{step.step} {row.label} {row.count} {row.under_way}")
+      for timing in row.timings {
+        range = match (timing.above_us, timing.up_to_us) {
+          (none, some(1_000_000)) => "up to 1s"
+          (some(1_000_000), none) => "over 1s"
+          else => panic("the store has no such range")
+        }
+
+        timings.push("{step.step} {row.label} {range} {timing.times}")
+      }
+    }
+  }
+
+  join_tables(counts, timings)
+}
+
 test "every report agrees with a plain list of events" (moves: Moves) with scenarios {
   with_store("--max-labels 2 --bound 1s", () => {
     var model = Model {}, writers = [start_writer(""), start_writer("")]
     for move in moves {
       play(edit writers, move)
       model.follow(move)
-      expect scenes.report().filter(row => not row.ends_with(" 0 0")) == model.rows()
+      rows = scenes.report()
+      expect rows.filter(row => not row.ends_with(" 0 0")) == model.rows()
+      expect rows_of_json(run_command("report s --json").stdout) == rows
     }
   })
 }
@@ -176,5 +224,21 @@ test "whatever stops a fold of a dead writer's unsynced file, no later report is
     counts = shown.map(report => signups_in(rows_of(report.stdout)))
     expect counts.all(count => count <= 3)
     expect counts.is_sorted() or (has_sync_failed() and reports.any(run => run.exit_code == 3))
+  })
+}
+
+test "a wrong command line exits with 2, and makes no store" with scenarios {
+  with_store(() => {
+    line = each(
+      "",
+      "report",
+      "reset s",
+      "init t --max-labels -1",
+      "init t --bound 5",
+      "init t --bound -1s",
+    )
+    result = run_command(line)
+    expect result.exit_code == 2 and result.stdout == "" and result.stderr != ""
+    expect read_file("t/total") is none
   })
 }

@@ -1,5 +1,5 @@
 import server/scenarios { CommandResult, run_command }
-import ./scenes { fold, record, with_store }
+import ./scenes { fold, record, report, with_store }
 
 fn describe(elapsed: Duration) -> Text { Ranges([1s, 100ms, 1s]).range_of(elapsed).describe() }
 
@@ -34,5 +34,15 @@ test "a report counts durations by range, for each label and the whole step" wit
 
         """,
     }
+  })
+}
+
+test "a store has the usual ranges unless it's given others" with scenarios {
+  ends = ["10ms", "25ms", "50ms", "100ms", "250ms", "500ms", "1s", "2.5s", "5s", "10s", "30s"]
+  with_store(() => {
+    record(ends.map(end => "time signup pix {end}\n").join("") + "time signup pix 30.000001s\n")
+    var expected: List<Text> = ["signup pix up to 10ms 1"]
+    for at in 1..ends.size { expected.push("signup pix {ends[at - 1]} to {ends[at]} 1") }
+    expect report().last_items(12) == expected + ["signup pix over 30s 1"]
   })
 }
