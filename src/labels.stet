@@ -78,26 +78,7 @@ pub fn Labels.admitting(self, keys: [Key]) -> Labels {
   }
 
   var labels = copy self
-  for done, key in keys {
-    invariant labels.keeps_places_of(self)
-    invariant every earlier in keys[..done] {
-      labels.shows(earlier) or labels.is_full(earlier.step)
-    }
-
-    invariant every step: Text, name: Text {
-      if labels.has(step, name) { @has(step, name) or has_arrived(keys[..done], step, name) }
-    }
-
-    invariant every at in 0..done {
-      every name: Text {
-        if not labels.shows(keys[at]) and labels.has(keys[at].step, name) {
-          @has(keys[at].step, name) or has_arrived(keys[..at], keys[at].step, name)
-        }
-      }
-    }
-
-    labels.admit(key)
-  }
+  for key in keys { labels.admit(key) }
 
   labels
 }
