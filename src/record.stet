@@ -78,10 +78,13 @@ fn Session.apply(edit self, line: [u8]) {
   claim if succeeds {
     last events.parse(parsed) returned found and parsed == line and match found {
       some(event) => @recorder.pending == old @recorder.pending + [event]
+        and @recorder.history == old @recorder.history + [event]
       none => identical(@recorder, old @recorder)
     }
   }
 
+  // A line is refused only if the parser or the recorder finds it wrong, and then changes nothing.
+  claim fails == (events.parse failed _ or Recorder.apply failed _)
   claim if fails { identical(@recorder, old @recorder) }
 
   if events.parse(line) is some(event) { @recorder.apply(event) }
