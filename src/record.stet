@@ -62,11 +62,10 @@ fn Session.record(edit self, lines: [u8]) {
   }
 
   // A wrong line shows in the exit code.
-  claim @has_refused == (old @has_refused or Session.apply failed _)
+  claim if old @has_refused or Session.apply failed _ { @has_refused }
+  claim if @has_refused { old @has_refused or Session.apply failed _ }
 
   for line in lines.split('\n') {
-    invariant @has_refused == (old @has_refused or Session.apply failed _)
-
     @line_number += 1
     @apply(line) catch problem { @refuse(problem) }
   }
