@@ -1,5 +1,6 @@
 // Compares the whole program with a plain list of what the scripts have said.
 import json { Json }
+import unix
 import server/scenarios { HostProcess, read_file, run_command, start_command, wait }
 import ./scenes { feed, rows_of, signups_in, start_writer, with_store }
 
@@ -8,6 +9,9 @@ type StepName = login | signup
 type LabelName = boleto | card | pix
 data Subject { script: Script, step: StepName, label: LabelName }
 
+// What a terminal, `timeout` or a service manager sends to a script, and so to its writer too.
+type GroupSignal = unix.SignalKind where it is :hup | :int | :quit | :term
+
 type Move =
   | count(Subject, u8)
   | time(Subject, is_slow: Bool)
@@ -15,6 +19,7 @@ type Move =
   | end(Subject)
   | finish(Script)
   | kill(Script)
+  | signal(Script, GroupSignal)
   | fold
 
 type Moves = List<Move> where it.size <= 24
@@ -70,7 +75,7 @@ fn Model.follow(edit self, move: Move) {
     :begin(subject) => @open.push(subject)
     :end(subject) => if @open.find(subject) is some(at) { @open.remove(at) }
     :finish(script) | :kill(script) => @open.retain(subject => subject.script != script)
-    :fold => {}
+    :signal(_, _) | :fold => {}
   }
 }
 
@@ -85,7 +90,7 @@ fn line_of(move: Move) -> (Script, Text)? {
     :time(subject, is_slow) => subject.line("time", if is_slow { "1001ms" } else { "1s" })
     :begin(subject) => subject.line("begin")
     :end(subject) => subject.line("end")
-    :finish(_) | :kill(_) | :fold => none
+    :finish(_) | :kill(_) | :signal(_, _) | :fold => none
   }
 }
 
@@ -95,6 +100,7 @@ fn play(edit writers: [HostProcess], move: Move) {
     :count(_, _) | :time(_, _) | :begin(_) | :end(_) => {}
     :finish(script) => writers[Int(script)].close_input()
     :kill(script) => writers[Int(script)].signal(:kill)
+    :signal(script, kind) => writers[Int(script)].signal(kind)
     :fold => scenes.fold()
   }
 
