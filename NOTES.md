@@ -25,6 +25,8 @@ SPEC.md is a brief, so these were decided without the owner.
 ## Other rules
 - A line counts once its writer has written it, which it does as soon as the line arrives. Lines
   that are still in the pipe when the writer itself is killed are lost.
+- A writer ignores SIGHUP, SIGINT, SIGQUIT and SIGTERM, unless its input is a terminal, since it
+  gets whichever of those its script does. It ends when its input does, or by SIGKILL.
 - A power cut keeps what a report has shown, and all that a writer with exit code 0 or 1 recorded.
 - A wrong line is named on standard error and skipped, and the rest are recorded. A blank one is
   ignored. A last line with no newline is wrong, since it may have been cut short.

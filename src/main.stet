@@ -1,5 +1,6 @@
 import cli
 import io
+import sockets
 import ./fold
 import ./labels
 import ./ranges
@@ -89,14 +90,35 @@ fn exit_code_for(damaged: [Text]) -> u8 {
   if damaged.is_empty() { 0 } else { exit_partial }
 }
 
-fn main() -> u8 {
-  command = cli.read<Command>("counters") catch e { return cli.report(e) }
+fn run_and_log(command: Command) -> u8 {
   run(command) catch e {
     Log.line("counters: {e}")
-    if command is :record(_) {
-      record.discard_input() catch input_error { Log.line("counters: {input_error}") }
-    }
-
     exit_failed
   }
+}
+
+// Runs a writer for as long as its script keeps the pipe open. Ending sooner would lose the lines
+// that are in the pipe, and kill the script with SIGPIPE.
+fn serve_script(command: Command) -> u8 {
+  // These are sent to a script's whole process group, which its writer is in.
+  sockets.ignore_signals([:hup, :int, :quit, :term], () => {
+    exit_code = run_and_log(command)
+
+    // A full disk here shouldn't stop somebody's sign-up.
+    if exit_code == exit_failed {
+      discard_input() catch e { Log.line("counters: {e}") }
+    }
+
+    exit_code
+  })
+}
+
+fn discard_input() {
+  while io.read_stdin_chunk() is not none {}
+}
+
+fn main() -> u8 {
+  command = cli.read<Command>("counters") catch e { return cli.report(e) }
+  has_script = command is :record(_) and not Terminal.is_terminal(:input)
+  if has_script { serve_script(command) } else { run_and_log(command) }
 }

@@ -122,10 +122,3 @@ fn Session.refuse(edit self, problem: events.Problem) {
   Log.line("counters: line {@line_number}: {system.unquoted_line(problem.message)}")
   @has_refused = true
 }
-
-// Reads and drops the rest of the input. Closing it instead would kill the script with SIGPIPE, and
-// a full disk here shouldn't stop somebody's sign-up.
-pub fn discard_input() {
-  if Terminal.is_terminal(:input) { return }
-  while io.read_stdin_chunk() is not none {}
-}

@@ -79,6 +79,15 @@ test "a writer that can't write says so at once, but keeps the script's pipe ope
   })
 }
 
+test "Ctrl-C stops a writer that someone is typing into" {
+  with_store(() => {
+    writer = start_command("record s", has_terminal: true)
+    feed(writer, "count signup pix\n")
+    writer.signal(:int)
+    expect writer.wait_for_exit(1s) is not none and signups() == 1
+  })
+}
+
 test "a power cut keeps the good lines of a writer that refused a wrong one" {
   with_store(() => {
     expect run_command("record s", input: "nonsense\ncount signup pix\n").exit_code == 1
