@@ -56,3 +56,10 @@ script='' writer=''
   && exit 1
 [ -e survived ]
 grep -q 'no such file' error
+
+# It does so too if the variable that should name the store is empty.
+rm survived
+{ yes 'count signup pix' | head -n 100000 && touch survived; } | "$PROGRAM" record '' 2> error \
+  && exit 1
+[ -e survived ]
+grep -q 'the path is empty' error
