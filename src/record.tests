@@ -79,6 +79,29 @@ test "a writer that can't write says so at once, but keeps the script's pipe ope
   })
 }
 
+test "whatever keeps a writer from starting, it says so and lasts as long as its input" {
+  with_store(() => {
+    write_file("file", "")
+    (arguments, exit_code) = each(
+      ("", 2),
+      ("-", 2),
+      ("s s", 2),
+      ("s --json", 2),
+      ("typo", 3),
+      ("file", 3),
+      ("s/writers", 3),
+    )
+    writer = start_command("record {arguments}")
+    feed(writer, "count signup pix\n")
+    writer.signal(:term)
+    feed(writer, "count signup pix\n")
+    expect writer.stderr() != "" and writer.exit_code() is none
+
+    writer.close_input()
+    expect writer.wait_for_exit(1s) == exit_code
+  })
+}
+
 test "Ctrl-C stops a writer that someone is typing into" {
   with_store(() => {
     writer = start_command("record s", has_terminal: true)
