@@ -90,7 +90,8 @@ fn exit_code_for(damaged: [Text]) -> u8 {
   if damaged.is_empty() { 0 } else { exit_partial }
 }
 
-fn run_and_log(command: Command) -> u8 {
+fn run_command_line() -> u8 {
+  command = cli.read<Command>("counters") catch e { return cli.report(e) }
   run(command) catch e {
     Log.line("counters: {e}")
     exit_failed
@@ -99,13 +100,13 @@ fn run_and_log(command: Command) -> u8 {
 
 // Runs a writer for as long as its script keeps the pipe open. Ending sooner would lose the lines
 // that are in the pipe, and kill the script with SIGPIPE.
-fn serve_script(command: Command) -> u8 {
+fn serve_script() -> u8 {
   // These are sent to a script's whole process group, which its writer is in.
   sockets.ignore_signals([:hup, :int, :quit, :term], () => {
-    exit_code = run_and_log(command)
+    exit_code = run_command_line()
 
-    // A full disk here shouldn't stop somebody's sign-up.
-    if exit_code == exit_failed {
+    // A full disk or a wrong option here shouldn't stop somebody's sign-up.
+    if exit_code > exit_partial {
       discard_input() catch e { Log.line("counters: {e}") }
     }
 
@@ -118,7 +119,6 @@ fn discard_input() {
 }
 
 fn main() -> u8 {
-  command = cli.read<Command>("counters") catch e { return cli.report(e) }
-  has_script = command is :record(_) and not Terminal.is_terminal(:input)
-  if has_script { serve_script(command) } else { run_and_log(command) }
+  is_writer = Env.args().first() is some(command) and command == "record"
+  if is_writer and not Terminal.is_terminal(:input) { serve_script() } else { run_command_line() }
 }
