@@ -69,6 +69,17 @@ test "a damaged batch is left out, with a warning" {
   })
 }
 
+test "a finished writer's last batch isn't left out silently if its newline is damaged" {
+  with_store(() => {
+    record("count signup pix 500\n")
+    expect signups() == 500
+    path = rewrite_file(text => text.replace("\n", "\u{b}"))
+    result = run_command(each("report s", "fold s"))
+    expect result.stderr == "counters: left out the damaged lines of {path}\n"
+    expect result.exit_code == 1
+  })
+}
+
 test "a total that's lost or damaged isn't taken for zero" {
   with_store(() => {
     if each(true, false) { remove_file("s/total") } else { write_file("s/total", "") }
