@@ -1,5 +1,5 @@
 import server/scenarios {
-  CommandResult, power_loss, read_file, remove_file, run_command, wait, write_file,
+  CommandResult, power_loss, read_file, read_file_bytes, remove_file, run_command, wait, write_file,
 }
 import ./scenes {
   feed, fold, record, report, rewrite_file, rows_of, signups, start_writer, with_store,
@@ -77,6 +77,51 @@ test "a finished writer's last batch isn't left out silently if its newline is d
     result = run_command(each("report s", "fold s"))
     expect result.stderr == "counters: left out the damaged lines of {path}\n"
     expect result.exit_code == 1
+  })
+}
+
+// What a disk may do to a file. `back` says where, counting from its end.
+type Harm = cut(back: u8) | flip(back: u8, bit: Bit) | fill(back: u8, size: u8, byte: u8)
+type Bit = Int where 0 <= it < 8
+
+fn Harm.done_to(self, take bytes: List<u8>) -> List<u8> {
+  back = match self {
+    :cut(back) | :flip(back, _) | :fill(back, _, _) => back
+  }
+
+  at = bytes.size - 1 - back % bytes.size
+  match self {
+    :cut(_) => bytes.truncate(at)
+    :flip(_, bit) => bytes[at] ^= u8(1) << bit
+    :fill(_, size, byte) => for edit each_byte in bytes[at..min(at + size, bytes.size)] {
+      each_byte = byte
+    }
+  }
+
+  bytes
+}
+
+test "a dead writer's file is warned of unless it's whole lines that the writer wrote" (
+  harm: Harm,
+) {
+  with_store(() => {
+    writer = start_writer("count signup pix\n")
+    feed(writer, "count signup pix 2\n")
+    writer.signal(:kill)
+    path = "s/writers/{writers_files()[0]}"
+    written = read_file_bytes(path) else panic("it was listed")
+    harmed = harm.done_to(written)
+    write_file(path, harmed)
+
+    // Nothing can tell a file that was cut between two lines from one that was never longer.
+    looks_sound = written.starts_with(harmed) and (harmed.is_empty() or harmed.ends_with("\n"))
+    warning = "counters: left out the damaged lines of {path}\n"
+    shown = run_command("report s")
+    for result in [shown, run_command("fold s")] {
+      expect (result.exit_code, result.stderr) == if looks_sound { (0, "") } else { (1, warning) }
+    }
+
+    expect report() == rows_of(shown.stdout)
   })
 }
 
