@@ -50,4 +50,5 @@ SPEC.md is a brief, so these were decided without the owner.
 - A damaged line in a writer's file, such as a power cut may leave, is left out, with a warning and
   exit code 1. A fold removes that file like any other, which ends the warnings. It warns before it
   removes anything, so even a fold that's killed or fails can't drop the line silently.
+- A dead writer's last line is damaged if it has no newline, even if a kill or a full disk cut it.
 - If `total` is missing or damaged, `report`, `fold` and `init` fail, and never start it from zero.

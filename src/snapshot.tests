@@ -50,7 +50,7 @@ test "a power cut keeps what a finished writer wrote, and what a report has show
   })
 }
 
-test "a batch that was cut short isn't counted" {
+test "a living writer's batch that isn't whole yet isn't counted, or warned of" {
   with_store(() => {
     feed(start_writer("count signup pix\n"), "count signup pix 2\n")
     _ = rewrite_file(text => text[..text.size - each(1, 2, 30)])

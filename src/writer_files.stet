@@ -48,7 +48,8 @@ pub fn Writer.append(self, batch: Batch) {
 // Makes every batch outlast a power cut too.
 pub fn Writer.sync(self) { @file.sync() }
 
-// `damaged` has the path of each file in which a line failed its checksum.
+// `damaged` has the path of each file in which a line failed its checksum, or was cut short for
+// good.
 pub data Scan { files: List<WriterFile> = [], damaged: List<Text> = [] }
 
 // Reads every writer's file, without holding any writer up.
@@ -85,8 +86,12 @@ fn Scan.read_log(edit self, folder: io.Folder, name: Str, file: io.File) {
   var found = WriterFile { name, is_alive: is_locked(file), tally: Tally() }
   var reader = file.reader(), lines = streams.LineReader.new(system.no_limit)
   while lines.next(() => reader.next()) {
-    // What follows the last newline is still being written, or never will be.
-    line = lines.line_with_ending().strip_suffix("\n") else break
+    line = lines.line_with_ending().strip_suffix("\n") else {
+      // A living writer may still be writing this line, but a dead one's has lost its end.
+      if not found.is_alive { @damaged.push_unique(file.name) }
+      break
+    }
+
     body = checksums.unseal(name, line) else {
       @damaged.push_unique(file.name)
       continue
