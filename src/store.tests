@@ -1,4 +1,7 @@
-import server/scenarios { CommandResult, check_concurrent, read_file, remove_file, run_command }
+import io
+import server/scenarios {
+  CommandResult, check_concurrent, main_host, read_file, remove_file, run_command,
+}
 import ./main
 import ./scenes { fold, record, signups, with_store }
 
@@ -19,6 +22,21 @@ test "making a store again doesn't start a lost total from zero" {
     expect run_command("init s").exit_code == 3
     expect read_file("s/total") is none
   })
+}
+
+// A fold leaves that folder empty, so a cleaner of old files may take it along with the total.
+test "nor does it if the writers' folder has gone too" {
+  with_store(() => {
+    record("count signup pix 7\n")
+    fold()
+    lose(["writers", "total"])
+    expect run_command("init s").exit_code == 3
+    expect read_file("s/total") is none
+  })
+}
+
+fn lose(names: [Str]) {
+  for name in names { main_host().run_function(() => io.remove("s/{name}")) }
 }
 
 test "a store's settings can't be changed" {
