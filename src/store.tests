@@ -35,6 +35,25 @@ test "nor does it if the writers' folder has gone too" {
   })
 }
 
+test "whatever a store with figures has lost, init makes up none of its files" {
+  with_store("--max-labels 1", () => {
+    record("count signup pix 7\n")
+    fold()
+    files = ["total", "labels", "ranges"]
+    lost = files.filter(_ => each(false, true))
+    lose(lost)
+    if each(false, true) { lose(["writers"]) }
+
+    result = run_command("init s --max-labels 1")
+    if lost.is_empty() {
+      expect result == CommandResult {} and signups() == 7
+    } else if lost.size < files.size {  // With all three gone, it may be a new folder.
+      expect result.exit_code == 3 and result.stderr.contains("s/{lost[0]}")
+      expect lost.all(name => read_file("s/{name}") is none)
+    }
+  })
+}
+
 fn lose(names: [Str]) {
   for name in names { main_host().run_function(() => io.remove("s/{name}")) }
 }
