@@ -52,3 +52,5 @@ SPEC.md is a brief, so these were decided without the owner.
   removes anything, so even a fold that's killed or fails can't drop the line silently.
 - A dead writer's last line is damaged if it has no newline, even if a kill or a full disk cut it.
 - If `total` is missing or damaged, `report`, `fold` and `init` fail, and never start it from zero.
+  Nor does `init` replace lost `labels` or `ranges`. It does make a lost `writers/` again, since a
+  backup may leave out an empty folder.

@@ -37,18 +37,25 @@ pub fn create(path: Path, max_labels: Limit, ranges: Ranges) {
     io.Folder.exists(_, name) returned false and io.Folder.exists(_, "writers") returned false
   }
 
+  // A total starts from zero only where there's no other part of a store.
+  claim before save<Total>(_, _, _) {
+    io.Folder.exists(_, "labels") returned false and io.Folder.exists(_, "ranges") returned false
+  }
+
   folder = io.Folder.open_or_create(path)
   _lock = folder.lock()
 
-  // The writers' folder comes last. Once it's there, a missing file has been lost, and an empty one
-  // in its place would hide that.
-  if not folder.exists(writers_name) {
-    if not folder.exists(total_name) { save(folder, total_name, Total()) }
+  // The total comes first, and the writers' folder last. Once that folder is there, or the total
+  // has figures, a missing file has been lost, and an empty one in its place would hide that.
+  is_new = [total_name, labels_name, ranges_name, writers_name].all(name => not folder.exists(name))
+  if is_new { save(folder, total_name, Total()) }
+
+  total = load<Total>(folder, total_name)
+  if total.tally.amounts.is_empty() and not folder.exists(writers_name) {
     if not folder.exists(labels_name) { save(folder, labels_name, Labels(max_labels)) }
     if not folder.exists(ranges_name) { save(folder, ranges_name, ranges) }
   }
 
-  _ = load<Total>(folder, total_name)
   saved_limit = load<Labels>(folder, labels_name).limit
   saved_ranges = load<Ranges>(folder, ranges_name)
   if saved_limit != max_labels or saved_ranges != ranges {
