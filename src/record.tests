@@ -79,6 +79,19 @@ test "a writer that can't write says so at once, but keeps the script's pipe ope
   })
 }
 
+test "a writer whose file has been removed says so at its next line" {
+  with_store(() => {
+    writer = start_writer("count signup pix\n")
+    path = "s/writers/{writers_files()[0]}"
+    remove_file(path)
+    feed(writer, "count signup pix 2\n")
+    expect writer.stderr() == "counters: \"{path}\": no such file or folder\n"
+
+    writer.close_input()
+    expect writer.wait_for_exit(1s) == 3
+  })
+}
+
 test "whatever keeps a writer from starting, it says so and lasts as long as its input" {
   with_store(() => {
     write_file("file", "")
