@@ -1,7 +1,8 @@
+import io
 import sim
 import server/scenarios {
-  CommandResult, power_loss, read_file, remove_file, write_file, run_command, set_disk_fault,
-  start_command, wait,
+  CommandResult, main_host, power_loss, read_file, remove_file, write_file, run_command,
+  set_disk_fault, start_command, wait,
 }
 import ./scenes {
   feed, fold, max_file_operations, record, report, signups, start_writer, with_store, writers_files,
@@ -89,6 +90,37 @@ test "a writer whose file has been removed says so at its next line" {
 
     writer.close_input()
     expect writer.wait_for_exit(1s) == 3
+  })
+}
+
+type Upset = file_removed | file_renamed | file_replaced | store_made_again | store_moved_and_back
+
+fn Upset.happen(self, name: Str) {
+  file: Path = "s/writers/{name}"
+  match self {
+    :file_removed => io.remove(file)
+    :file_renamed => io.rename(file, "s/writers/aside")
+    :file_replaced => io.save(file, io.read(file))
+    :store_made_again => io.remove_tree("s")
+    :store_moved_and_back => {
+      io.rename("s", "t")
+      io.rename("t", "s")
+    }
+  }
+}
+
+test "whatever is done to a writer's file, its next line is either counted or complained of" {
+  with_store(() => {
+    writer = start_writer("count signup pix\n")
+    (upset, name) = (each(Upset.all), writers_files()[0])
+    main_host().run_function(() => upset.happen(name))
+    expect run_command("init s") == CommandResult {}
+    before = signups()
+
+    feed(writer, "count signup pix 2\n")
+    is_counted = signups() == before + 2
+    expect is_counted == (upset is :store_moved_and_back)
+    expect is_counted == (writer.stderr() == "")
   })
 }
 
