@@ -40,6 +40,8 @@ SPEC.md is a brief, so these were decided without the owner.
 - N is from 0 to 2^63 - 1. A duration is rounded down to a microsecond.
 - A writer that can't record says so at once, and stops being alive. It reads and drops the rest of
   its input, so that its script isn't killed by SIGPIPE. So does one whose command line is wrong.
+- A writer can't record once its file has been removed or replaced. It finds that out at its next
+  line.
 - A writer is alive while its input is open, so a script's background child that inherits the pipe
   keeps it alive. A suspended writer is alive too.
 - Folds wait for one another. A writer waits only to give a new label its place, and only for `init`

@@ -116,6 +116,8 @@ fn Session.write(edit self, batch: RawBatch) {
     added: @labels.regroup(batch.added),
     under_way: @labels.regroup(batch.under_way),
   })
+
+  @writer.check_is_in(@store.writers)
 }
 
 fn Session.refuse(edit self, problem: events.Problem) {

@@ -45,6 +45,12 @@ pub fn Writer.append(self, batch: Batch) {
   @file.add("{checksums.seal(@name, json.encode(batch))}\n")
 }
 
+// Fails if readers can no longer find this file. Appending would go on succeeding all the same.
+pub fn Writer.check_is_in(self, folder: io.Folder) {
+  named = folder.stat(@name) else fail @file.error(:missing)
+  if not named.is_same_file(@file.stat()) { fail @file.error(:changed) }
+}
+
 // Makes every batch outlast a power cut too.
 pub fn Writer.sync(self) { @file.sync() }
 
