@@ -12,6 +12,11 @@ awk 'BEGIN {
   }
 }' | "$PROGRAM" record store
 
+# A million operations under way at once, each with a label of its own. It takes a few seconds.
+awk 'BEGIN {
+  for (i = 0; i < 2000000; i++) print (i < 1000000 ? "begin" : "end"), "import", "user" i % 1000000
+}' | timeout -s KILL 40 "$PROGRAM" record store
+
 seq 1000 | xargs -P 4 -I NUMBER sh -c 'echo count step0 writerNUMBER | "$PROGRAM" record store'
 
 largest=9223372036854775807
