@@ -161,6 +161,19 @@ test "every report agrees with a plain list of events" (moves: Moves) with scena
   })
 }
 
+test "a line adds little to its writer's file, whatever came before it" (moves: Moves)
+    with scenarios {
+  with_store(() => {
+    writer = start_writer("")
+    path = "s/writers/{scenes.writers_files()[0]}"
+    for (_, line) in moves.filter_map(line_of) {
+      before = read_file(path)?.size else panic("it was listed")
+      feed(writer, line)
+      expect read_file(path) is some(text) and text.size - before <= 200
+    }
+  })
+}
+
 type PieceSize = Int where 1 <= it <= 100
 
 // Returns a store's report and a writer's complaints, after it has read the input in pieces of
