@@ -94,7 +94,8 @@ fn Session.write(edit self, batch: RawBatch) {
   claim if succeeds {
     last Writer.append(_, written) returned _
       and @labels.is_grouping(batch.added, written.added)
-      and @labels.is_grouping(batch.under_way, written.under_way)
+      and @labels.is_grouping(batch.begun, written.begun)
+      and @labels.is_grouping(batch.ended, written.ended)
   }
 
   // A label that arrived is sent to overflow only if its step is full.
@@ -112,9 +113,11 @@ fn Session.write(edit self, batch: RawBatch) {
     @labels = @store.admit_labels(batch.arrivals)
   }
 
+  // A label never changes its group, so an end lands in the same one as its begin did.
   @writer.append(Batch {
     added: @labels.regroup(batch.added),
-    under_way: @labels.regroup(batch.under_way),
+    begun: @labels.regroup(batch.begun),
+    ended: @labels.regroup(batch.ended),
   })
 
   @writer.check_is_in(@store.writers)

@@ -14,7 +14,7 @@ fn batch_of(count: Int) -> Text {
   `{"added":{"amounts":[[{"step":"signup","label":{"named":"pix"},"measure":"count"},"N"]]},`.replace(
     "N",
     "{count}",
-  ) + `"under_way":{"amounts":[]}}`
+  ) + `"begun":{"amounts":[]},"ended":{"amounts":[]}}`
 }
 
 test "each writer has a file of its own, with a line for each batch" {

@@ -1,5 +1,5 @@
 // Turns a script's events into batches for its writer's file.
-import ./events { Event }
+import ./events { Action, Event }
 import ./ranges { Ranges }
 import ./tally { Key, Tally }
 
@@ -7,14 +7,15 @@ type Positive = Int where it > 0
 
 // What has happened since the last batch, under the labels that the script gave. `arrivals` has a
 // key for each step and label that was counted, timed or begun, in the order that they first came.
-// The tallies can't tell that order, and an operation that has already ended is in neither.
-pub data RawBatch { arrivals: List<Key>, added: Tally, under_way: Tally }
+pub data RawBatch { arrivals: List<Key>, added: Tally, begun: Tally, ended: Tally }
 
 // `open` has the operations that have begun and not ended. It goes by the script's own labels, so
 // that an end can't close the operation of another label that shares the overflow group.
 pub type Recorder {
   pub readonly ranges: Ranges,
   added: Tally = Tally(),
+  begun: Tally = Tally(),
+  ended: Tally = Tally(),
   open: Map<Key, Positive> = Map(),
   arrivals: Set<Key> = Set(),
   // For the claims: all the events that it has accepted, and those of them since the last batch.
@@ -24,6 +25,8 @@ pub type Recorder {
   claim every key: Key {
     @added.get(key) == @pending.sum(event => amount_of(event, key, @ranges))
   }
+  claim every key: Key { @begun.get(key) == times_done(@pending, key, :begin) }
+  claim every key: Key { @ended.get(key) == times_done(@pending, key, :end) }
   claim every key: Key { (@open.get(key) else 0) == begins_less_ends(@history, key) }
   claim @arrivals.keys() == first_arrivals(@pending)
 
@@ -41,10 +44,13 @@ pub spec fn amount_of(event: Event, key: Key, ranges: Ranges) -> Int {
   }
 }
 
-pub spec fn begins_less_ends(history: [Event], key: Key) -> Int {
+pub spec fn times_done(history: [Event], key: Key, action: Action) -> Int {
   if key.measure is not :count { return 0 }
-  history.count(event => is_about(event, key) and event.action is :begin)
-    - history.count(event => is_about(event, key) and event.action is :end)
+  history.count(event => is_about(event, key) and event.action == action)
+}
+
+pub spec fn begins_less_ends(history: [Event], key: Key) -> Int {
+  times_done(history, key, :begin) - times_done(history, key, :end)
 }
 
 pub spec fn first_arrivals(pending: [Event]) -> [Key] {
@@ -77,10 +83,14 @@ pub fn Recorder.apply(edit self, event: Event) {
   match event.action {
     :count(increment) => @added.add(key, increment)
     :time(elapsed) => @added.add(Key { ..key, measure: :took(@ranges.range_of(elapsed)) }, 1)
-    :begin => @open[key] = (@open.get(key) else 0) + 1
+    :begin => {
+      @open[key] = (@open.get(key) else 0) + 1
+      @begun.add(key, 1)
+    }
     :end => {
-      begun = @open.get(key) else fail events.Problem.not_begun
-      if begun == 1 { @open.swap_remove(key) } else { @open[key] = begun - 1 }
+      open = @open.get(key) else fail events.Problem.not_begun
+      if open == 1 { @open.swap_remove(key) } else { @open[key] = open - 1 }
+      @ended.add(key, 1)
     }
   }
 
@@ -93,15 +103,21 @@ pub fn Recorder.take_batch(edit self) -> RawBatch {
     result.added.get(key) == (old @pending).sum(event => amount_of(event, key, @ranges))
   }
 
-  claim every key: Key { result.under_way.get(key) == begins_less_ends(@history, key) }
+  claim every key: Key {
+    result.begun.get(key) == times_done(old @pending, key, :begin)
+  }
+
+  claim every key: Key { result.ended.get(key) == times_done(old @pending, key, :end) }
   claim result.arrivals == first_arrivals(old @pending)
 
   // No event adds to a second batch.
   claim @pending == [] and @history == old @history and @ranges == old @ranges
 
-  var under_way = Tally()
-  for key, begun in @open { under_way.add(key, begun) }
-  arrivals = replace(edit @arrivals, Set()).into_list()
   @pending = proof_only([])
-  RawBatch { arrivals, added: replace(edit @added, Tally()), under_way }
+  RawBatch {
+    arrivals: replace(edit @arrivals, Set()).into_list(),
+    added: replace(edit @added, Tally()),
+    begun: replace(edit @begun, Tally()),
+    ended: replace(edit @ended, Tally()),
+  }
 }

@@ -1,6 +1,7 @@
 import server/scenarios {
   CommandResult, power_loss, read_file, read_file_bytes, remove_file, run_command, wait, write_file,
 }
+import ./checksums
 import ./scenes {
   feed, fold, record, report, rewrite_file, rows_of, signups, start_writer, with_store,
   writers_files,
@@ -122,6 +123,29 @@ test "a dead writer's file is warned of unless it's whole lines that the writer 
     }
 
     expect report() == rows_of(shown.stdout)
+  })
+}
+
+test "an end whose begin was damaged takes nothing from other writers' operations" {
+  with_store(() => {
+    feed(start_writer("begin signup pix\n"), "end signup pix\n")
+    _ = rewrite_file(text => "x{text}")
+    _other = start_writer("begin signup pix\n")
+    result = run_command("report s")
+    expect result.exit_code == 1
+      and rows_of(result.stdout) == ["signup (all) 0 1", "signup pix 0 1"]
+  })
+}
+
+test "a batch from the version that wrote out all that was under way still counts" {
+  key = `{"step":"signup","label":{"named":"pix"},"measure":"count"}`
+  batch =
+    `{"added":{"amounts":[[KEY,"5"]]},"under_way":{"amounts":[[KEY,"1"]]}}`.replace("KEY", key)
+  with_store(() => {
+    name = "ef90bf5f-2779-4ea5-b1de-599a83c39bc3.log"
+    write_file("s/writers/{name}", "{checksums.seal(name, batch)}\n")
+    fold()
+    expect report() == ["signup (all) 5 0", "signup pix 5 0"]
   })
 }
 

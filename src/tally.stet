@@ -57,3 +57,15 @@ pub fn Tally.add_all(edit self, other: Tally) {
 
   for key, amount in other.amounts { @add(key, amount) }
 }
+
+// Returns how far each amount is above the other tally's, for just the keys where it is.
+pub fn Tally.excess_over(self, other: Tally) -> Tally {
+  claim every key: Key { result.get(key) == max(@get(key) - other.get(key), 0) }
+
+  var excess = Tally()
+  for key, amount in @amounts {
+    if amount > other.get(key) { excess.add(key, amount - other.get(key)) }
+  }
+
+  excess
+}

@@ -14,10 +14,13 @@ import ./total { WriterFile }
 const draft_suffix = ".new"
 const log_suffix = ".log"
 
-// `added` is on top of the earlier batches, while `under_way` replaces theirs.
-pub data Batch { added: Tally, under_way: Tally }
+// What has happened since the last batch. `begun` and `ended` count operations.
+pub data Batch { added: Tally, begun: Tally = Tally(), ended: Tally = Tally() }
 
-pub Batch is Json { is_saved = true }
+pub Batch is Json {
+  is_saved = true
+  removed = ["under_way"]
+}
 
 pub type Writer { name: Text, file: io.File }
 
@@ -90,6 +93,7 @@ fn Scan.read_log(edit self, folder: io.Folder, name: Str, file: io.File) {
   claim every path in old @damaged { @damaged.has(path) }
 
   var found = WriterFile { name, is_alive: is_locked(file), tally: Tally() }
+  var begun = Tally(), ended = Tally()
   var reader = file.reader(), lines = streams.LineReader.new(system.no_limit)
   while lines.next(() => reader.next()) {
     line = lines.line_with_ending().strip_suffix("\n") else {
@@ -105,9 +109,12 @@ fn Scan.read_log(edit self, folder: io.Folder, name: Str, file: io.File) {
 
     batch = store.decode<Batch>(folder, name, body)
     found.tally.add_all(batch.added)
-    found.under_way = batch.under_way
+    begun.add_all(batch.begun)
+    ended.add_all(batch.ended)
   }
 
+  // The ends outnumber the begins only if a damaged line was left out.
+  found.under_way = begun.excess_over(ended)
   file.sync()
   @files.push(found)
 }
