@@ -56,6 +56,11 @@ fn matching_total(opened: Store, edit files: List<WriterFile>) -> Total {
     last writer_files.list_logs returned names and every file in files { names.has(file.name) }
   }
 
+  // A file is dropped only if it had gone.
+  claim every file in old files {
+    files.has(file) or any writer_files.list_logs returned names { not names.has(file.name) }
+  }
+
   loop {
     total = opened.load_total()
     remaining = Set.of(writer_files.list_logs(opened.writers))

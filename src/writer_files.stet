@@ -65,6 +65,13 @@ pub data Scan { files: List<WriterFile> = [], damaged: List<Text> = [] }
 pub fn scan(folder: io.Folder) -> Scan {
   claim if succeeds and checksums.unseal returned none { not result.damaged.is_empty() }
 
+  // No file's damage is forgotten on the way to the next.
+  claim if succeeds {
+    every Scan.read_log(so_far, _, _, _) returned _ {
+      every path in so_far.damaged { result.damaged.has(path) }
+    }
+  }
+
   var found = Scan {}
   for name in list_logs(folder) {
     file = open_unless_removed(folder, name) else continue
