@@ -11,7 +11,22 @@ SPEC.md is a brief, so these were decided without the owner.
 - **And a disk that loses data?** It isn't taken to. If a sync of a writer's file fails, the command
   that meets it exits with 3, but Linux goes on serving the lost bytes from memory. So a later
   report may show them, and one after that may not. Ruling that out would cost writers a sync for
-  each batch.
+  each batch. Nor is there any warning if a writer's file is deleted or cut between two lines, or if
+  a folded one is put back from a backup, which counts it twice.
+- **Should `kill` stop a writer?** It doesn't, short of SIGKILL, because a writer can't tell that
+  from a signal to its script's whole group, and would lose the script's last lines.
+- **Is a writer alive if its script is dead, but a background child holds the pipe?** It's taken to
+  be, since the child may still write. So a killed script's operations stay under way until that
+  child ends. The other choice is to follow the script's process, and lose the child's lines.
+- **Should a writer's file be readable whatever its script's umask?** It follows the umask, so one
+  script with umask 077 makes a file that other users can't read, and their reports and folds fail
+  until its owner folds it. The other choice is to copy the store's permissions.
+- **How long may a writer wait to give a label its place?** For ever, so a process that's suspended
+  while it holds the store's lock holds up every writer that has a new label, and in time its
+  script. Giving up would send a label to overflow while its step had room.
+- **Should steps, or the length of a name, have a limit?** They have none. Each new label rewrites
+  the list of all of them, so a script that put a customer's id in the step would slow every writer
+  for good. One very long name pads every row of the tables.
 - **Who starts a fold?** Anyone, by a command. Nothing folds by itself.
 
 ## What must always hold
