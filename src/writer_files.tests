@@ -1,8 +1,10 @@
 // Checks that a store can be shared, whatever umask each of its users has.
 import file_details
+import io
+import sim
 import server/scenarios { CommandResult, main_host, run_command }
 import ./main
-import ./scenes { record, writers_files }
+import ./scenes { fold, max_file_operations, record, signups, writers_files }
 
 with scenarios
 
@@ -29,5 +31,111 @@ test "a script with umask 077 leaves a file that the store's group can read" {
     set_umask(0o077)
     record("count signup pix 2\n")
     expect mode_of("s/writers/{writers_files()[0]}") == 0o664
+  })
+}
+
+// Returns the path of every file in the store, with any that a command is still making.
+fn store_files() -> List<Path> {
+  var paths = List<Path>()
+  for name in main_host().run_function(() => io.list_names("s")) {
+    if name != "writers" { paths.push("s/{name}") }
+  }
+
+  for name in writers_files() { paths.push("s/writers/{name}") }
+  paths
+}
+
+// The fake disk enforces only an owner's permissions, so this denies what the group may not read.
+fn as_other_user(scene: fn()) {
+  closed = store_files().filter(path => (mode_of(path) & 0o040) == 0).map(path => "{path}")
+  main_host().edit_disk(disk => { disk.denied = closed })
+  scene()
+  main_host().edit_disk(disk => { disk.denied = [] })
+}
+
+type Umask = Int where 0 <= it <= 0o777
+type OwnersUmask = Int where 0 <= it <= 0o077  // It leaves the store usable by whoever made it.
+
+test "whatever the later umasks, every file of a store has the permissions that init chose" (
+  of_init: OwnersUmask,
+  of_writer: Umask,
+  of_fold: Umask,
+) {
+  with_store_made_under(of_init, () => {
+    set_umask(of_writer)
+    record("count signup pix\n")
+    set_umask(of_fold)
+    fold()
+    set_umask(of_writer)
+    record("count signup card 2\n")
+
+    expect store_files().map(mode_of) == List.filled(4, 0o666 & ~of_init)
+    expect signups() == 3
+  })
+}
+
+test "a writer takes the permissions that the ranges have as it starts" {
+  with_store_made_under(0o002, () => {
+    // The last is what `chmod -R g+s` leaves.
+    (given, expected) = each((0o640, 0o640), (0o444, 0o444), (0o777, 0o777), (0o2664, 0o664))
+    main_host().run_function(() => file_details.chmod("s/ranges", given))
+    set_umask(each(0o000, 0o077))
+    record("count signup pix\n")
+    expect mode_of("s/writers/{writers_files()[0]}") == expected
+  })
+}
+
+test "a writer that's paused or killed at any step shuts nobody out, and lets nobody else in" {
+  with_store_made_under(0o007, () => {
+    record("count signup pix\n")
+    set_umask(each(0o000, 0o077))
+    (operation, is_killed) = (each(1..=max_file_operations), each(false, true))
+    (writer, other) = sim.pause_at_file_operation(
+      operation,
+      1m,
+      () => run_command("record s", input: "count signup card 2\n"),
+      caller => {
+        if is_killed { sim.kill(caller) }
+        expect store_files().all(path => (mode_of(path) & ~0o660) == 0)
+        as_other_user(() => {
+          seen = signups()
+          fold()
+          expect seen is 1 | 3 and signups() == seen
+        })
+      },
+    )
+
+    as_other_user(() => record("count login pix\n"))
+    if not is_killed { expect writer == CommandResult {} and signups() == 3 }
+    if operation == max_file_operations { expect other is none }
+  })
+}
+
+test "nor does one that loses power or meets a bad disk shut anybody out" {
+  with_store_made_under(0o002, () => {
+    record("count signup pix\n")
+    set_umask(0o077)
+    _ = simulate(() => run_command("record s", input: "count signup card 2\n"))
+    as_other_user(() => {
+      // A batch that was cut short is warned of, with exit code 1.
+      for result in [run_command("report s"), run_command("fold s")] {
+        expect result == CommandResult { stdout: result.stdout }
+          or (result.exit_code == 1 and result.stderr.contains("left out the damaged lines"))
+      }
+    })
+  })
+}
+
+test "a writer's file that can't be read is never passed over" {
+  with_store_made_under(0o002, () => {
+    record("count signup pix 2\n")
+    path: Path = "s/writers/{writers_files()[0]}"
+    main_host().run_function(() => file_details.chmod(path, 0o600))
+    as_other_user(() => {
+      expect run_command(each("report s", "fold s"))
+        == CommandResult { exit_code: 3, stderr: "counters: \"{path}\": access is denied\n" }
+    })
+
+    expect signups() == 2
   })
 }
