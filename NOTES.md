@@ -18,9 +18,6 @@ SPEC.md is a brief, so these were decided without the owner.
 - **Is a writer alive if its script is dead, but a background child holds the pipe?** It's taken to
   be, since the child may still write. So a killed script's operations stay under way until that
   child ends. The other choice is to follow the script's process, and lose the child's lines.
-- **Should a writer's file be readable whatever its script's umask?** It follows the umask, so one
-  script with umask 077 makes a file that other users can't read, and their reports and folds fail
-  until its owner folds it. The other choice is to copy the store's permissions.
 - **How long may a writer wait to give a label its place?** For ever, so a process that's suspended
   while it holds the store's lock holds up every writer that has a new label, and in time its
   script. Giving up would send a label to overflow while its step had room.
@@ -36,6 +33,7 @@ SPEC.md is a brief, so these were decided without the owner.
 4. An operation is shown as under way only while its writer is alive.
 5. A step never shows more labels than allowed, and the rest still add to its total.
 6. A duration is counted in exactly one timing range, the one that it lies in.
+7. No script's umask changes who can report on a store or fold it.
 
 ## Other rules
 - A line counts once its writer has written it, which it does as soon as the line arrives. Lines
@@ -61,6 +59,10 @@ SPEC.md is a brief, so these were decided without the owner.
   keeps it alive. A suspended writer is alive too.
 - Folds wait for one another. A writer waits only to give a new label its place, and only for `init`
   or another writer that's doing the same.
+- A writer's file takes the nine read, write and execute bits of `ranges`, and not its setuid, setgid
+  or sticky bit, or its ACL. A writer that can't set them can't record.
+- A writer that's starting, or is killed or fails at any moment of its start, makes nobody's report
+  or fold fail. It may leave an empty `.new` file, which stays until a fold that may open it.
 - A store's settings can't be changed after `init`.
 - A report leaves out the timing ranges that are empty. In JSON, their ends are in microseconds, and
   an open end is null.

@@ -18,10 +18,14 @@ type Session {
 
 // Records until the input ends. Returns false if it refused any line.
 pub fn run(path: Path) -> Bool {
+  claim before Writer.start(_, permissions) {
+    last Store.permissions returned of_store and permissions == of_store
+  }
+
   opened = store.open_to_edit(path)
   labels = opened.load_labels()
   recorder = Recorder(opened.load_ranges())
-  writer = Writer.start(opened.writers)
+  writer = Writer.start(opened.writers, opened.permissions())
   var session = Session { store: opened, labels, writer, recorder }
   var unfinished = List<u8>()
   while io.read_stdin_chunk() is some(chunk) {

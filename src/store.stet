@@ -1,5 +1,6 @@
 // A store is a folder that holds the permanent total, the labels, the timing ranges and a folder of
 // writers' files.
+import file_details
 import io
 import json { Json }
 import ./checksums
@@ -27,6 +28,9 @@ pub Problem is Shown {
     }
   }
 }
+
+// The bits of a file's mode that say who may read, write and run it.
+pub type Permissions = Int where 0 <= it <= 0o777
 
 pub type Store { folder: io.Folder, pub readonly writers: io.Folder }
 
@@ -94,6 +98,11 @@ pub fn Store.save_total(self, total: Total) {
 }
 
 pub fn Store.load_ranges(self) -> Ranges { load<Ranges>(@folder, ranges_name) }
+
+// Who may use the store. `init` settles that when it makes the ranges, which are never saved again.
+pub fn Store.permissions(self) -> Permissions {
+  file_details.metadata_of(@folder.open(ranges_name)).mode & 0o777
+}
 
 pub fn Store.load_labels(self) -> Labels {
   claim if succeeds {

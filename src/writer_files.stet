@@ -1,13 +1,14 @@
 // A writer's file has a checksummed line for each batch of events. Its writer only ever appends to
 // it, and holds an exclusive flock on it for life. The kernel drops that lock however the process
 // ends, so a file whose lock is free will never change again.
+import file_details
 import io
 import json { Json }
 import streams
 import system
 import uuid
 import ./checksums
-import ./store
+import ./store { Permissions }
 import ./tally { Tally }
 import ./total { WriterFile }
 
@@ -25,15 +26,24 @@ pub Batch is Json {
 pub type Writer { name: Text, file: io.File }
 
 // The file gets its real name only once it's locked, or it would look like a dead writer's.
-pub fn Writer.start(folder: io.Folder) -> Writer {
+pub fn Writer.start(folder: io.Folder, permissions: Permissions) -> Writer {
   claim before io.Folder.rename_new {
     last io.File.lock(_, _, is_shared) returned _ and not is_shared
+  }
+
+  // Readers never find a file whose permissions were left to the umask.
+  claim before io.Folder.rename_new {
+    last file_details.set_metadata(_, _, mode, _, _, _, _) returned _ and mode == permissions
   }
 
   loop {
     id = uuid.v4(Random.bytes(16))
     (draft, name) = ("{id}{draft_suffix}", "{id}{log_suffix}")
-    file = folder.create_new(draft, replacing: none)
+
+    // Starting from this mode keeps a loose umask from letting others open the draft. A strict one
+    // takes bits away, which have to be back before readers look for the file.
+    file = folder.create_new(draft, replacing: none, mode: permissions)
+    file_details.set_metadata(file, mode: permissions)
 
     // Until it's locked, a fold may take the draft for abandoned, and remove it.
     file.lock(wait: 0s) catch io.Error { reason: :busy, .. } { continue }
@@ -140,12 +150,18 @@ pub fn remove_abandoned_drafts(folder: io.Folder) {
 
   for name in folder.list_names() {
     if not is_named(name, draft_suffix) { continue }
-    file = open_unless_removed(folder, name) else continue
+
+    // Another user's draft may not have its permissions yet. It has no figures, so it can wait for
+    // a fold that may open it.
+    file = folder.open(name) catch io.Error { reason: :missing | :denied, .. } { continue }
     if not is_locked(file) { folder.remove(name, durable: false) }
   }
 }
 
 fn open_unless_removed(folder: io.Folder, name: Str) -> io.File? {
+  // A file that's there but can't be opened is a failure, or its figures would fall.
+  claim if succeeds and result is none { io.Folder.open failed io.Error { reason: :missing, .. } }
+
   folder.open(name) catch io.Error { reason: :missing, .. } { return none }
 }
 
