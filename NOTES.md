@@ -1,30 +1,7 @@
 # Notes
 
 ## Open questions
-SPEC.md is a brief, so these were decided without the owner.
-
-- **Is the allowed number of labels for each step, or for the whole store?** It's for each step, so
-  that one noisy step can't push the others into overflow. Steps themselves have no limit.
-- **Which labels get the places?** The first to arrive, for good. Choosing the largest would move a
-  label into overflow later, and its figure would fall.
-- **Does "never fall" cover a power cut?** It's taken to. A report syncs what it's about to show.
-- **And a disk that loses data?** It isn't taken to. If a sync of a writer's file fails, the command
-  that meets it exits with 3, but Linux goes on serving the lost bytes from memory. So a later
-  report may show them, and one after that may not. Ruling that out would cost writers a sync for
-  each batch. Nor is there any warning if a writer's file is deleted or cut between two lines, or if
-  a folded one is put back from a backup, which counts it twice.
-- **Should `kill` stop a writer?** It doesn't, short of SIGKILL, because a writer can't tell that
-  from a signal to its script's whole group, and would lose the script's last lines.
-- **Is a writer alive if its script is dead, but a background child holds the pipe?** It's taken to
-  be, since the child may still write. So a killed script's operations stay under way until that
-  child ends. The other choice is to follow the script's process, and lose the child's lines.
-- **How long may a writer wait to give a label its place?** For ever, so a process that's suspended
-  while it holds the store's lock holds up every writer that has a new label, and in time its
-  script. Giving up would send a label to overflow while its step had room.
-- **Should steps, or the length of a name, have a limit?** They have none. Each new label rewrites
-  the list of all of them, so a script that put a customer's id in the step would slow every writer
-  for good. One very long name pads every row of the tables.
-- **Who starts a fold?** Anyone, by a command. Nothing folds by itself.
+None.
 
 ## What must always hold
 1. A figure that a report has shown is never lower in a later report, whatever is killed meanwhile.
@@ -34,19 +11,32 @@ SPEC.md is a brief, so these were decided without the owner.
 5. A step never shows more labels than allowed, and the rest still add to its total.
 6. A duration is counted in exactly one timing range, the one that it lies in.
 7. No script's umask changes who can report on a store or fold it.
+8. No name of more than 200 bytes gets into a store. One that's already there keeps its place and
+   its figures.
 
 ## Other rules
 - A line counts once its writer has written it, which it does as soon as the line arrives. Lines
   that are still in the pipe when the writer itself is killed are lost.
 - A writer ignores SIGHUP, SIGINT, SIGQUIT and SIGTERM, unless its input is a terminal, since it
-  gets whichever of those its script does. It ends when its input does, or by SIGKILL.
+  gets whichever of those its script does. It ends when its input does, or by SIGKILL, so a plain
+  `kill` doesn't stop it.
 - A power cut keeps what a report has shown, and all that a writer with exit code 0 or 1 recorded.
+- Nothing is promised of a disk that loses data. If a sync of a writer's file fails, the command that
+  meets it exits with 3, but Linux goes on serving the lost bytes from memory. So a later report may
+  show them, and one after that may not.
+- Nothing is promised of a writer's file that's deleted, cut between two lines or restored by hand,
+  and there's no warning. A folded one that's put back from a backup counts twice.
 - A wrong line is named on standard error and skipped, and the rest are recorded. A blank one is
   ignored. A last line with no newline is wrong, since it may have been cut short.
 - An `end` is wrong unless the same writer has a `begin` open for that step and label. Neither one
   adds to a count or a timing.
 - A step or a label is one word of UTF-8 that doesn't start with `(`. Names are compared byte for
   byte, so `Pix` and `pix` are two labels.
+- A line whose step or label has more than 200 bytes is wrong, even if the store already has that
+  name. Its message gives the limit and not the name. If its form, N or duration is wrong too, the
+  message is about that instead.
+- The allowed number of labels is for each step, and steps have no limit in number. The first labels
+  to arrive get the places, for good.
 - Counts, timings and operations under way share a step's places for labels. A label arrives with
   its first `count` (even of 0), `time` or `begin`, and a wrong line takes no place.
 - A writer's lines give the same report however the pipe cuts them.
@@ -56,9 +46,10 @@ SPEC.md is a brief, so these were decided without the owner.
 - A writer can't record once its file has been removed or replaced. It finds that out at its next
   line.
 - A writer is alive while its input is open, so a script's background child that inherits the pipe
-  keeps it alive. A suspended writer is alive too.
-- Folds wait for one another. A writer waits only to give a new label its place, and only for `init`
-  or another writer that's doing the same.
+  keeps it alive, and a killed script's operations under way. A suspended writer is alive too.
+- Anyone may start a fold, and nothing folds by itself. Folds wait for one another.
+- A writer waits only to give a new label its place, and only for `init` or another writer that's
+  doing the same. It may wait for ever, as when that one is suspended.
 - A writer's file takes the nine read, write and execute bits of `ranges`, and not its setuid, setgid
   or sticky bit, or its ACL. A writer that can't set them can't record.
 - A writer that's starting, or is killed or fails at any moment of its start, makes nobody's report
