@@ -21,9 +21,9 @@ None.
   gets whichever of those its script does. It ends when its input does, or by SIGKILL, so a plain
   `kill` doesn't stop it.
 - A power cut keeps what a report has shown, and all that a writer with exit code 0 or 1 recorded.
-- Nothing is promised of a disk that loses data. If a sync of a writer's file fails, the command that
-  meets it exits with 3, but Linux goes on serving the lost bytes from memory. So a later report may
-  show them, and one after that may not.
+- Nothing is promised of a disk that loses data. If a sync of a writer's file fails, the command
+  that meets it exits with 3, but Linux goes on serving the lost bytes from memory. So a later
+  report may show them, and one after that may not.
 - Nothing is promised of a writer's file that's deleted, cut between two lines or restored by hand,
   and there's no warning. A folded one that's put back from a backup counts twice.
 - A wrong line is named on standard error and skipped, and the rest are recorded. A blank one is
@@ -50,8 +50,8 @@ None.
 - Anyone may start a fold, and nothing folds by itself. Folds wait for one another.
 - A writer waits only to give a new label its place, and only for `init` or another writer that's
   doing the same. It may wait for ever, as when that one is suspended.
-- A writer's file takes the nine read, write and execute bits of `ranges`, and not its setuid, setgid
-  or sticky bit, or its ACL. A writer that can't set them can't record.
+- A writer's file takes the nine read, write and execute bits of `ranges`, and not its setuid,
+  setgid or sticky bit, or its ACL. A writer that can't set them can't record.
 - A writer that's starting, or is killed or fails at any moment of its start, makes nobody's report
   or fold fail. It may leave an empty `.new` file, which stays until a fold that may open it.
 - A store's settings can't be changed after `init`.

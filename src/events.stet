@@ -2,6 +2,10 @@
 import time
 import ./ranges { Elapsed }
 
+// A report pads every row to its longest name, and nothing takes a name out of a store. Only new
+// lines are held to this, since an older store may have longer names.
+const max_name_bytes = 200
+
 pub type Increment = Int where it >= 0
 
 pub type Action = count(Increment) | time(Elapsed) | begin | end
@@ -12,6 +16,7 @@ pub table Problem | message: Str {
   not_utf8        | "the line isn't UTF-8"
   unknown_form    | "expected count|time|begin|end STEP LABEL [N|DURATION]"
   bad_name        | "a step or a label can't start with ( or hold a space or a control character"
+  long_name       | "a step or a label can't have more than 200 bytes"
   bad_count       | "N has to be a whole number from 0 to 9223372036854775807"
   bad_duration    | "DURATION needs a unit, as in 250ms or 1.5s, and can't be negative"
   not_begun       | "this writer has no such operation under way"
@@ -50,7 +55,7 @@ pub fn parse(line: [u8]) -> Event? {
   // A line in one of those forms is refused only for its names.
   claim every event: Event {
     if line.utf8() is some(text) and spells(text.word_list(), event) {
-      succeeds == (is_name(event.step) and is_name(event.label))
+      succeeds == every name in [event.step, event.label] { is_name(name) and name.size <= 200 }
     }
   }
 
@@ -60,6 +65,7 @@ pub fn parse(line: [u8]) -> Event? {
 
   [verb, step, label, ..] = words else fail Problem.unknown_form
   action = parse_action(verb, words[3..])
+  if max(step.size, label.size) > max_name_bytes { fail Problem.long_name }
   if not is_name(step) or not is_name(label) { fail Problem.bad_name }
   Event { step, label, action }
 }

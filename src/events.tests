@@ -37,6 +37,18 @@ test "a name can't pass for a report's own row, or disturb a terminal" {
   expect parse("count {name} pix") fails Problem.bad_name
 }
 
+test "a name has at most 200 bytes, in a line of any kind" {
+  longest = each("x".repeat(200), "ã".repeat(100), "💳".repeat(50))
+  (verb, operand) = each(("count", ""), ("count", "3"), ("time", "1s"), ("begin", ""), ("end", ""))
+  expect parse("{verb} {longest} {longest} {operand}") is some(event)
+    and (event.step, event.label) == (longest, longest)
+
+  // The last has its 201st byte inside a character.
+  name = each("{longest}a", "({longest}", longest.repeat(500), "x".repeat(199) + "ã")
+  expect parse("{verb} {name} pix {operand}") fails Problem.long_name
+  expect parse("{verb} signup {name} {operand}") fails Problem.long_name
+}
+
 test "other lines are refused" {
   line = each(
     "count",

@@ -5,6 +5,7 @@ import ./fold
 import ./labels
 import ./ranges
 import ./record
+import ./recorder
 import ./report
 import ./snapshot
 import ./store
@@ -55,6 +56,11 @@ claim never uses files except [
   io.File.sync,
   io.File.add,
 ]
+
+// Every name that a writer records comes through here.
+claim before recorder.Recorder.apply(_, event) {
+  event.step.size <= 200 and event.label.size <= 200
+}
 
 const exit_partial: u8 = 1  // The work was done, apart from what standard error lists.
 const exit_failed: u8 = 3

@@ -12,11 +12,14 @@ data Subject { script: Script, step: StepName, label: LabelName }
 // What a terminal, `timeout` or a service manager sends to a script, and so to its writer too.
 type GroupSignal = unix.SignalKind where it is :hup | :int | :quit | :term
 
+type Verb = count | time | begin | end
+
 type Move =
   | count(Subject, u8)
   | time(Subject, is_slow: Bool)
   | begin(Subject)
   | end(Subject)
+  | long_name(Subject, Verb, is_step: Bool)
   | finish(Script)
   | kill(Script)
   | signal(Script, GroupSignal)
@@ -75,7 +78,7 @@ fn Model.follow(edit self, move: Move) {
     :begin(subject) => @open.push(subject)
     :end(subject) => if @open.find(subject) is some(at) { @open.remove(at) }
     :finish(script) | :kill(script) => @open.retain(subject => subject.script != script)
-    :signal(_, _) | :fold => {}
+    :long_name(_, _, _) | :signal(_, _) | :fold => {}
   }
 }
 
@@ -90,6 +93,11 @@ fn line_of(move: Move) -> (Script, Text)? {
     :time(subject, is_slow) => subject.line("time", if is_slow { "1001ms" } else { "1s" })
     :begin(subject) => subject.line("begin")
     :end(subject) => subject.line("end")
+    :long_name(subject, verb, is_step) => {
+      long = "x".repeat(201)
+      names = if is_step { "{long} {subject.label.name}" } else { "{subject.step.name} {long}" }
+      (subject.script, "{verb.name} {names} {if verb is :time { "1s" } else { "" }}\n")
+    }
     :finish(_) | :kill(_) | :signal(_, _) | :fold => none
   }
 }
@@ -97,7 +105,7 @@ fn line_of(move: Move) -> (Script, Text)? {
 fn play(edit writers: [HostProcess], move: Move) {
   if line_of(move) is some((script, line)) { feed(writers[Int(script)], line) }
   match move {
-    :count(_, _) | :time(_, _) | :begin(_) | :end(_) => {}
+    :count(_, _) | :time(_, _) | :begin(_) | :end(_) | :long_name(_, _, _) => {}
     :finish(script) => writers[Int(script)].close_input()
     :kill(script) => writers[Int(script)].signal(:kill)
     :signal(script, kind) => writers[Int(script)].signal(kind)

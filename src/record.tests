@@ -4,6 +4,7 @@ import server/scenarios {
   CommandResult, main_host, power_loss, read_file, remove_file, write_file, run_command,
   set_disk_fault, start_command, wait,
 }
+import ./checksums
 import ./scenes {
   feed, fold, max_file_operations, record, report, signups, start_writer, with_store, writers_files,
 }
@@ -41,6 +42,97 @@ test "a wrong line is named by its number" {
 
           """,
       }
+  })
+}
+
+// What a writer does if these lines, and no others, have a name that's too long.
+fn refusal_of_long_names(line_numbers: [Int]) -> CommandResult {
+  message = "a step or a label can't have more than 200 bytes"
+  CommandResult {
+    exit_code: 1,
+    stderr: line_numbers.map(number => "counters: line {number}: {message}\n").join(""),
+  }
+}
+
+test "a line with a name of over 200 bytes is skipped, takes no place and isn't quoted" {
+  (letters, accents) = ("x".repeat(200), "ã".repeat(100))
+  with_store("--max-labels 2", () => {
+    first = """
+      count signup {letters}
+      count signup {letters}x 50
+      count signup pix 2
+      count signup ted 4
+
+      """
+    expect run_command("record s", input: first) == refusal_of_long_names([2])
+    signup: List<Text> = [
+      "signup (all) 7 0",
+      "signup pix 2 0",
+      "signup {letters} 1 0",
+      "signup (overflow) 4 0",
+    ]
+    expect report() == signup
+
+    record("""
+      count {accents} pix 3
+      time {accents} {accents} 180ms
+      begin {accents} {accents}
+      end {accents} {accents}
+
+      """)
+    last = """
+      count kyc pix
+      count {accents}a pix 9
+      time kyc {accents}a 1s
+      begin kyc {accents}a
+      end kyc {accents}a
+      count kyc ted 5
+      count signup {letters}x 60
+
+      """
+    expect run_command("record s", input: last) == refusal_of_long_names([2, 3, 4, 5, 7])
+    fold()
+    expect report()
+      == ["kyc (all) 6 0", "kyc pix 1 0", "kyc ted 5 0"] + signup + [
+        "{accents} (all) 3 0",
+        "{accents} pix 3 0",
+        "{accents} {accents} 0 0",
+        "",
+        "STEP LABEL TOOK TIMES",
+        "{accents} (all) 100ms to 250ms 1",
+        "{accents} {accents} 100ms to 250ms 1",
+      ]
+  })
+}
+
+test "a longer name that a store already has keeps its place and its figures" {
+  long = "x".repeat(each(201, 100_000))
+  (step, label) = each(("signup", long[..]), (long[..], "pix"))
+  with_store("--max-labels 1", () => {
+    // These are the files that an older version left, with 5 in the total and 2 not yet folded.
+    key = `{"step":"signup","label":{"named":"pix"},"measure":"count"}`
+    old_files = [
+      ("s", "labels", copy `{"limit":1,"by_step":{"signup":["pix"]}}`),
+      ("s", "total", `{"tally":{"amounts":[[KEY,"5"]]},"folded":[]}`.replace("KEY", key)),
+      ("s/writers", "00000000-0000-4000-8000-000000000000.log", batch_of(2)),
+    ]
+    for (folder, name, template) in old_files {
+      body = template.replace("signup", step).replace("pix", label)
+      write_file("{folder}/{name}", "{checksums.seal(name, body)}\n")
+    }
+
+    kept: List<Text> = ["{step} (all) 7 0", "{step} {label} 7 0"]
+    expect report() == kept
+
+    // The new label makes the writer save the old one again.
+    input = "count {step} {label} 8\ncount login card\n"
+    expect run_command("record s", input) == refusal_of_long_names([1])
+    fold()
+    expect report() == ["login (all) 1 0", "login card 1 0"] + kept
+
+    record("count signup card 16\n")
+    row = if step == "signup" { "signup (overflow) 16 0" } else { "signup card 16 0" }
+    expect report().has(row)
   })
 }
 

@@ -19,12 +19,20 @@ awk 'BEGIN {
 
 seq 1000 | xargs -P 4 -I NUMBER sh -c 'echo count step0 writerNUMBER | "$PROGRAM" record store'
 
+# A token of 50 MB is refused as a name, and the longest that's allowed isn't.
+{ printf 'count huge '; head -c 50000000 /dev/zero | tr '\0' x; echo; } \
+  | "$PROGRAM" record store 2> error && exit 1
+[ "$(cat error)" = "counters: line 1: a step or a label can't have more than 200 bytes" ]
+longest=$(printf '%0200d' 0)
+echo "count $longest $longest" | "$PROGRAM" record store
+
 largest=9223372036854775807
 printf 'count huge pix %s\n' $largest $largest $largest | "$PROGRAM" record store
 
 "$PROGRAM" report store > before
 grep -Eq '^step0 +\(all\) +76000 +0$' before
 grep -Eq '^step0 +\(overflow\) +75700 +0$' before
+grep -Eq "^$longest +$longest +1 +0\$" before
 grep -Eq '^huge +pix +27670116110564327421 +0$' before
 [ "$(awk '$2 == "(all)" && NF > 4 { times += $NF } END { print times }' before)" = 500000 ]
 
