@@ -63,4 +63,4 @@ None.
 - A dead writer's last line is damaged if it has no newline, even if a kill or a full disk cut it.
 - If `total` is missing or damaged, `report`, `fold` and `init` fail, and never start it from zero.
   Nor does `init` replace lost `labels` or `ranges`. It does make a lost `writers/` again, since a
-  backup may leave out an empty folder.
+  backup may leave out an empty folder. That follows the umask of the `init` that makes it.
