@@ -4,8 +4,9 @@
 None.
 
 ## What must always hold
-1. A figure that a report has shown is never lower in a later report, whatever is killed meanwhile.
-2. Nothing is counted twice, even if a fold is killed or a report runs during one.
+1. A count or a timing that a report has shown, for any day or for all, is never lower in a later
+   report of the same days, whatever is killed meanwhile.
+2. Nothing is counted twice, on any day, even if a fold is killed or a report runs during one.
 3. What a writer has written is counted, whether it's alive, has finished or was killed.
 4. An operation is shown as under way only while its writer is alive.
 5. A step never shows more labels than allowed, and the rest still add to its total.
@@ -13,6 +14,10 @@ None.
 7. No script's umask changes who can report on a store or fold it.
 8. No name of more than 200 bytes gets into a store. One that's already there keeps its place and
    its figures.
+9. Every count and duration is on exactly one day, or is undated, and never moves. So the periods of
+   a whole report add up exactly to the plain one.
+10. A store that an older version made keeps every figure, as undated. An older copy of the program
+    never strips a store's days.
 
 ## Other rules
 - A line counts once its writer has written it, which it does as soon as the line arrives. Lines
@@ -54,7 +59,20 @@ None.
   setgid or sticky bit, or its ACL. A writer that can't set them can't record.
 - A writer that's starting, or is killed or fails at any moment of its start, makes nobody's report
   or fold fail. It may leave an empty `.new` file, which stays until a fold that may open it.
-- A store's settings can't be changed after `init`.
+- A store's settings can't be changed after `init`. Zones are compared by name, so `Brazil/East`
+  isn't `America/Sao_Paulo`, and a name's case matters.
+- A line that arrives in pieces is read when its newline is. That settles its day, and which day is
+  tomorrow, however long its writer then waits.
+- The time after `at` is one word of strict RFC 3339, so its offset is like `-03:00`, and not `-0300`
+  or `-03`. A second of 60 exists only at 23:59 UTC on June 30 or December 31, and is on the day of
+  the second before it.
+- If a line's `at` time is wrong, the message is about that, whatever else is wrong with the line.
+- A report reads the clock once, as it starts. It needs `ranges`, which has the zone, only if it has
+  `--from`, `--to` or `--by`.
+- DAY may be any date that exists, even one before 2000 or after tomorrow.
+- A `--by` report with no periods is the first table's heading alone, or `{"periods":[]}`.
+- An older copy's `report`, `fold` and `init` may exit with 3 once a store has days. Its `record`
+  still works, and is undated, unless the store's zone isn't the default. Then it exits with 3 too.
 - A report leaves out the timing ranges that are empty. In JSON, their ends are in microseconds, and
   an open end is null.
 - A damaged line in a writer's file, such as a power cut may leave, is left out, with a warning and
