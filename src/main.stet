@@ -1,6 +1,7 @@
 import cli
 import io
 import sockets
+import ./calendar
 import ./fold
 import ./labels
 import ./ranges
@@ -22,6 +23,7 @@ data Settings {
   max_labels: labels.Limit = 100,  // how many labels each step shows by name
   // where a timing range ends, in place of the usual 10ms to 30s
   bounds: List<ranges.Elapsed>,
+  zone: calendar.ZoneName = calendar.default_zone,  // the time zone that days are in
 }
 
 data Output {
@@ -29,7 +31,7 @@ data Output {
 }
 
 Command is cli.Cli
-Settings is cli.Cli { bounds as "--bound DURATION" }
+Settings is cli.Cli { bounds as "--bound DURATION", zone as "--zone NAME" }
 
 // Only a fold changes the total of a store, or removes anything from it. The two functions that
 // remove files each claim which ones they may.
@@ -76,7 +78,7 @@ fn run(command: Command) -> u8 {
   match command {
     :init(folder, settings) => {
       bounds = if settings.bounds.is_empty() { ranges.default_bounds } else { settings.bounds }
-      store.create(folder.path(), settings.max_labels, ranges.Ranges(bounds))
+      store.create(folder.path(), settings.max_labels, ranges.Ranges(bounds, settings.zone))
       0
     }
     :record(folder) => if record.run(folder.path()) { 0 } else { exit_partial }

@@ -263,6 +263,11 @@ test "a wrong command line exits with 2, and makes no store" with scenarios {
       "init t --max-labels -1",
       "init t --bound 5",
       "init t --bound -1s",
+      "init t --zone America/Atlantis",
+      "init t --zone america/manaus",
+      "init t --zone America",
+      "init t --zone BRT3",
+      "init t --zone=",
     )
     result = run_command(line)
     expect result.exit_code == 2 and result.stdout == "" and result.stderr != ""

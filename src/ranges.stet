@@ -1,6 +1,8 @@
-// The ranges that durations are counted in. All of a store's writers use the same ones.
+// The ranges that durations are counted in, and the zone whose days divide the figures. All of a
+// store's writers use the same ones.
 import json { Json }
 import time
+import ./calendar { default_zone }
 
 pub type Elapsed = Duration where it >= 0s, "can't be negative"
 
@@ -8,9 +10,14 @@ pub type Elapsed = Duration where it >= 0s, "can't be negative"
 pub data Range { above: Int?, up_to: Int? }
 
 // `bounds` are the points, in microseconds, where one range ends and the next begins.
-pub type Ranges { pub readonly bounds: List<Int> } where bounds.is_sorted()
+pub type Ranges { pub readonly bounds: List<Int>, pub readonly zone: Text = default_zone }
+  where bounds.is_sorted()
 
-pub Ranges is Json { is_saved = true }
+// The default zone is left out, so that an older version's writers can go on using such a store.
+pub Ranges is Json {
+  is_saved = true
+  omits_defaults = true
+}
 
 pub const default_bounds: List<Elapsed> = [
   10ms,
@@ -26,14 +33,14 @@ pub const default_bounds: List<Elapsed> = [
   30s,
 ]
 
-pub fn Ranges.new(bounds: [Elapsed]) -> Ranges {
+pub fn Ranges.new(bounds: [Elapsed], zone: Str = default_zone) -> Ranges {
   claim every point: Int {
     result.bounds.has(point) == any bound in bounds { bound.micros() == point }
   }
 
   var micros = bounds.map(bound => bound.micros()).sorted()
   micros.dedup()
-  Ranges { bounds: micros }
+  Ranges { bounds: micros, zone }
 }
 
 pub spec fn Range.holds(self, micros: Int) -> Bool {

@@ -60,10 +60,25 @@ fn lose(names: [Str]) {
 
 test "a store's settings can't be changed" {
   with_store(() => {
-    expect run_command(each("init s --max-labels 3", "init s --bound 1s")) == CommandResult {
-      exit_code: 3,
-      stderr: "counters: \"s\" is already a store, with other settings\n",
-    }
+    expect run_command("init s {each("--max-labels 3", "--bound 1s", "--zone UTC")}")
+      == CommandResult {
+        exit_code: 3,
+        stderr: "counters: \"s\" is already a store, with other settings\n",
+      }
+  })
+}
+
+test "a store keeps the zone that it was made with" {
+  with_store("--zone America/Manaus", () => {
+    expect run_command("init s").exit_code == 3
+    expect run_command("init s --zone America/Manaus") == CommandResult {}
+  })
+}
+
+test "a store in São Paulo has the same ranges as an older version's" {
+  with_store("--bound 1s", () => {
+    expect read_file("s/ranges") == `3ff4b469 {"bounds":[1000000]}` + "\n"
+    expect run_command("init s --bound 1s --zone America/Sao_Paulo") == CommandResult {}
   })
 }
 
