@@ -1,5 +1,5 @@
 // Parses the lines that a script feeds to its writer.
-import time
+import time { Date }
 import ./ranges { Elapsed }
 
 // A report pads every row to its longest name, and nothing takes a name out of a store. Only new
@@ -10,7 +10,7 @@ pub type Increment = Int where it >= 0
 
 pub type Action = count(Increment) | time(Elapsed) | begin | end
 
-pub data Event { step: Text, label: Text, action: Action }
+pub data Event { step: Text, label: Text, action: Action, day: Date }
 
 pub table Problem | message: Str {
   not_utf8        | "the line isn't UTF-8"
@@ -24,37 +24,40 @@ pub table Problem | message: Str {
 }
 
 // The forms of a line that README.md gives.
-spec fn spells(words: [List<u8>], event: Event) -> Bool {
+spec fn spells(words: [List<u8>], event: Event, today: Date) -> Bool {
   [verb, step, label, ..] = words else return false
-  step == event.step.bytes and label == event.label.bytes and match event.action {
-    :count(increment) => verb == "count".bytes
-      and if words.size == 3 {
-        increment == 1
-      } else {
-        words.size == 4 and words[3].parse_digits(10) == increment
-      }
-    :time(elapsed) => verb == "time".bytes
-      and words.size == 4
-      and words[3].utf8() is some(duration)
-      and time.parse_duration(duration) == elapsed
-    :begin => verb == "begin".bytes and words.size == 3
-    :end => verb == "end".bytes and words.size == 3
-  }
+  event.day == today
+    and step == event.step.bytes
+    and label == event.label.bytes
+    and match event.action {
+      :count(increment) => verb == "count".bytes
+        and if words.size == 3 {
+          increment == 1
+        } else {
+          words.size == 4 and words[3].parse_digits(10) == increment
+        }
+      :time(elapsed) => verb == "time".bytes
+        and words.size == 4
+        and words[3].utf8() is some(duration)
+        and time.parse_duration(duration) == elapsed
+      :begin => verb == "begin".bytes and words.size == 3
+      :end => verb == "end".bytes and words.size == 3
+    }
 }
 
 // Returns none for a blank line.
-pub fn parse(line: [u8]) -> Event? {
+pub fn parse(line: [u8], today: Date) -> Event? {
   // An event says what the line's words do, and only a line with no words is passed over.
   claim if succeeds {
     line.utf8() is some(text) and match result {
-      some(event) => spells(text.word_list(), event)
+      some(event) => spells(text.word_list(), event, today)
       none => text.word_list().size == 0
     }
   }
 
   // A line in one of those forms is refused only for its names.
   claim every event: Event {
-    if line.utf8() is some(text) and spells(text.word_list(), event) {
+    if line.utf8() is some(text) and spells(text.word_list(), event, today) {
       succeeds == every name in [event.step, event.label] { is_name(name) and name.size <= 200 }
     }
   }
@@ -67,7 +70,7 @@ pub fn parse(line: [u8]) -> Event? {
   action = parse_action(verb, words[3..])
   if max(step.size, label.size) > max_name_bytes { fail Problem.long_name }
   if not is_name(step) or not is_name(label) { fail Problem.bad_name }
-  Event { step, label, action }
+  Event { step, label, action, day: today }
 }
 
 fn parse_action(verb: Str, operands: [Str]) -> Action {

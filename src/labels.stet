@@ -2,6 +2,7 @@
 // it, and keeps it for good. If reports chose instead, a label could lose its place to a newer one,
 // and its figure would fall.
 import json { Json }
+import time { Date }
 import ./tally { Key, Measure, Tally, total_of }
 
 pub type Limit = Int where it >= 0, "can't be negative"
@@ -88,9 +89,9 @@ spec fn has_arrived(keys: [Key], step: Text, name: Text) -> Bool {
 }
 
 pub spec fn Labels.is_grouping(self, tally: Tally, grouped: Tally) -> Bool {
-  // No step's total changes, whether of its counts or in any timing range.
-  keeps_totals = every step: Text, measure: Measure {
-    grouped.step_total(step, measure) == tally.step_total(step, measure)
+  // No step's total changes on any day, whether of its counts or in any timing range.
+  keeps_totals = every step: Text, measure: Measure, day: Date? {
+    grouped.step_total(step, measure, day) == tally.step_total(step, measure, day)
   }
 
   // A label that has a place keeps exactly its own amount, and no other label is named.
@@ -108,8 +109,8 @@ pub fn Labels.regroup(self, tally: Tally) -> Tally {
   var grouped = Tally()
   entries = tally.amounts.entry_list()
   for at, entry in entries {
-    invariant every step: Text, measure: Measure {
-      grouped.step_total(step, measure) == total_of(entries[..at], step, measure)
+    invariant every step: Text, measure: Measure, day: Date? {
+      grouped.step_total(step, measure, day) == total_of(entries[..at], step, measure, day)
     }
 
     invariant every key: Key {

@@ -177,7 +177,8 @@ test "a line adds little to its writer's file, whatever came before it" (moves: 
     for (_, line) in moves.filter_map(line_of) {
       before = read_file(path)?.size else panic("it was listed")
       feed(writer, line)
-      expect read_file(path) is some(text) and text.size - before <= 200
+      expect read_file(path) is some(text)
+        and text.size - before <= 200 + `,"day":"2027-01-07"`.size
     }
   })
 }

@@ -1,6 +1,8 @@
 // The record command: it reads a script's lines from standard input, and writes them to its file.
 import io
 import system
+import time { Date }
+import ./calendar
 import ./events
 import ./labels { Labels }
 import ./recorder { RawBatch, Recorder }
@@ -25,6 +27,7 @@ pub fn run(path: Path) -> Bool {
   opened = store.open_to_edit(path)
   labels = opened.load_labels()
   recorder = Recorder(opened.load_ranges())
+  store_zone = opened.zone_of(recorder.ranges)
   writer = Writer.start(opened.writers, opened.permissions())
   var session = Session { store: opened, labels, writer, recorder }
   var unfinished = List<u8>()
@@ -32,7 +35,7 @@ pub fn run(path: Path) -> Bool {
     (lines, rest) = chunk.cut_last('\n')
     unfinished.extend(lines)
     if rest is some(next_line) {
-      session.record(unfinished)
+      session.record(unfinished, calendar.day_of(Clock.now(), store_zone))
       unfinished = copy next_line
     }
   }
@@ -48,10 +51,10 @@ pub fn run(path: Path) -> Bool {
 }
 
 // The lines that arrive together are written together, before more are waited for.
-fn Session.record(edit self, lines: [u8]) {
+fn Session.record(edit self, lines: [u8], today: Date) {
   // Each line is applied once, in order, and then all that they added is written.
-  claim before Session.apply(_, line) {
-    lines.parts('\n').get(Session.apply.calls.size) is some(next) and line == next
+  claim before Session.apply(_, line, day) {
+    lines.parts('\n').get(Session.apply.calls.size) is some(next) and line == next and day == today
   }
 
   claim before Recorder.take_batch(_) { Session.apply.calls.size == lines.parts('\n').size }
@@ -71,26 +74,29 @@ fn Session.record(edit self, lines: [u8]) {
 
   for line in lines.split('\n') {
     @line_number += 1
-    @apply(line) catch problem { @refuse(problem) }
+    @apply(line, today) catch problem { @refuse(problem) }
   }
 
   @write(@recorder.take_batch())
 }
 
-fn Session.apply(edit self, line: [u8]) {
+fn Session.apply(edit self, line: [u8], today: Date) {
   claim if succeeds {
-    last events.parse(parsed) returned found and parsed == line and match found {
-      some(event) => @recorder.pending == old @recorder.pending + [event]
-        and @recorder.history == old @recorder.history + [event]
-      none => identical(@recorder, old @recorder)
-    }
+    last events.parse(parsed, day) returned found
+      and parsed == line
+      and day == today
+      and match found {
+        some(event) => @recorder.pending == old @recorder.pending + [event]
+          and @recorder.history == old @recorder.history + [event]
+        none => identical(@recorder, old @recorder)
+      }
   }
 
   // A line is refused only if the parser or the recorder finds it wrong, and then changes nothing.
   claim fails == (events.parse failed _ or Recorder.apply failed _)
   claim if fails { identical(@recorder, old @recorder) }
 
-  if events.parse(line) is some(event) { @recorder.apply(event) }
+  if events.parse(line, today) is some(event) { @recorder.apply(event) }
 }
 
 fn Session.write(edit self, batch: RawBatch) {

@@ -6,7 +6,8 @@ import server/scenarios {
 }
 import ./checksums
 import ./scenes {
-  feed, fold, max_file_operations, record, report, signups, start_writer, with_store, writers_files,
+  feed, fold, max_file_operations, record, report, set_clock, signups, start_writer, with_store,
+  writers_files,
 }
 
 with scenarios
@@ -18,16 +19,46 @@ fn batch_of(count: Int) -> Text {
   ) + `"begun":{"amounts":[]},"ended":{"amounts":[]}}`
 }
 
+fn dated_batch_of(count: Int, day: Str) -> Text {
+  batch_of(count).replace(`"count"`, `"count","day":"DAY"`.replace("DAY", day))
+}
+
+// Returns the lines of the only writer's file, without their checksums.
+fn batches() -> List<Text> {
+  [name] = writers_files() else panic("expected one file")
+  text = read_file("s/writers/{name}") else panic("it was listed")
+  text.lines().map(line => copy line[9..])
+}
+
 test "each writer has a file of its own, with a line for each batch" {
   with_store(() => {
+    set_clock("2027-01-07T12:00:00Z")
     writer = start_writer("count signup pix\ncount signup pix 2\n")
     feed(writer, "count signup pix 4\n")
-    [name] = writers_files() else panic("expected one file")
-    text = read_file("s/writers/{name}") else panic("it was listed")
-    expect text.lines().map(line => copy line[9..]) == [batch_of(3), batch_of(4)]
+    expect batches() == [dated_batch_of(3, "2027-01-07"), dated_batch_of(4, "2027-01-07")]
 
     record("count signup pix\n")
     expect writers_files().size == 2
+  })
+}
+
+test "a line is on the day, in the store's zone, on which its writer reads the end of it" {
+  (settings, offset) = each(("", "-03:00"), ("--zone Asia/Kathmandu", "+05:45"))
+  with_store(settings, () => {
+    set_clock("2026-12-31T23:59:58{offset}")
+    writer = start_writer("count signup pix\ncount signup pix 2")
+    wait(1s)
+    feed(writer, "\n")
+    expect batches() == [dated_batch_of(1, "2026-12-31"), dated_batch_of(2, "2027-01-01")]
+    expect report() == ["signup (all) 3 0", "signup pix 3 0"]
+  })
+}
+
+test "a writer doesn't guess at a zone that it doesn't know" {
+  with_store(() => {
+    write_file("s/ranges", checksums.seal("ranges", `{"bounds":[],"zone":"America/Atlantis"}`))
+    result = run_command("record s", input: "count signup pix\n")
+    expect result.exit_code == 3 and result.stderr.contains("time zone is unknown")
   })
 }
 

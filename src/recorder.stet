@@ -34,9 +34,10 @@ spec fn is_about(event: Event, key: Key) -> Bool {
   key.step == event.step and key.label == :named(event.label)
 }
 
-// What an event adds to one figure. A count adds its N, and a duration adds 1 to its range.
+// What an event adds to one figure. On its day, a count adds its N, and a duration adds 1 to its
+// range.
 pub spec fn amount_of(event: Event, key: Key, ranges: Ranges) -> Int {
-  if not is_about(event, key) { return 0 }
+  if not is_about(event, key) or key.day != event.day { return 0 }
   match (event.action, key.measure) {
     (:count(increment), :count) => increment
     (:time(elapsed), :took(range)) if ranges.has(range) and range.holds(elapsed.micros()) => 1
@@ -45,7 +46,7 @@ pub spec fn amount_of(event: Event, key: Key, ranges: Ranges) -> Int {
 }
 
 pub spec fn times_done(history: [Event], key: Key, action: Action) -> Int {
-  if key.measure is not :count { return 0 }
+  if key.measure is not :count or key.day is not none { return 0 }
   history.count(event => is_about(event, key) and event.action == action)
 }
 
@@ -81,8 +82,10 @@ pub fn Recorder.apply(edit self, event: Event) {
   key = Key { step: event.step, label: :named(event.label) }
   if event.action is not :end { @arrivals.add(key) }
   match event.action {
-    :count(increment) => @added.add(key, increment)
-    :time(elapsed) => @added.add(Key { ..key, measure: :took(@ranges.range_of(elapsed)) }, 1)
+    :count(increment) => @added.add(Key { ..key, day: event.day }, increment)
+    :time(elapsed) => {
+      @added.add(Key { ..key, measure: :took(@ranges.range_of(elapsed)), day: event.day }, 1)
+    }
     :begin => {
       @open[key] = (@open.get(key) else 0) + 1
       @begun.add(key, 1)

@@ -1,7 +1,9 @@
 // Helpers for the tests that run the real main on a simulated machine.
 import io
+import time
 import server/scenarios {
-  CommandResult, HostProcess, main_host, read_file, run_command, start_command, wait, write_file,
+  CommandResult, HostProcess, main_host, move_clock, read_file, run_command, start_command, wait,
+  write_file,
 }
 import ./main
 
@@ -14,6 +16,13 @@ pub fn with_store(settings: Str = "", scene: fn()) {
     expect run_command("init s {settings}") == CommandResult {}
     scene()
   })
+}
+
+// Sets the machine's clock to an RFC 3339 time, or just after, since it moves in whole
+// milliseconds.
+pub fn set_clock(to: Str) {
+  instant = time.parse(to) else panic("expected a time")
+  move_clock(instant + 1ms - main_host().run_function(() => Clock.now()))
 }
 
 // Runs a writer to its end.

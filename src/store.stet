@@ -3,6 +3,8 @@
 import file_details
 import io
 import json { Json }
+import tzdata
+import zone { Zone }
 import ./checksums
 import ./labels { Labels, Limit }
 import ./ranges { Ranges }
@@ -98,6 +100,12 @@ pub fn Store.save_total(self, total: Total) {
 }
 
 pub fn Store.load_ranges(self) -> Ranges { load<Ranges>(@folder, ranges_name) }
+
+// Returns the rules of the zone that the ranges name. A newer version may know more zones.
+pub fn Store.zone_of(self, ranges: Ranges) -> Zone {
+  tzdata.load(ranges.zone)
+    else fail Problem.unreadable(@folder.name_of(ranges_name), "its time zone is unknown")
+}
 
 // Who may use the store. `init` settles that when it makes the ranges, which are never saved again.
 pub fn Store.permissions(self) -> Permissions {
