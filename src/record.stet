@@ -1,8 +1,7 @@
 // The record command: it reads a script's lines from standard input, and writes them to its file.
 import io
 import system
-import time { Date }
-import ./calendar
+import ./calendar { Calendar }
 import ./events
 import ./labels { Labels }
 import ./recorder { RawBatch, Recorder }
@@ -35,7 +34,7 @@ pub fn run(path: Path) -> Bool {
     (lines, rest) = chunk.cut_last('\n')
     unfinished.extend(lines)
     if rest is some(next_line) {
-      session.record(unfinished, calendar.day_of(Clock.now(), store_zone))
+      session.record(unfinished, Calendar(store_zone, Clock.now()))
       unfinished = copy next_line
     }
   }
@@ -51,10 +50,12 @@ pub fn run(path: Path) -> Bool {
 }
 
 // The lines that arrive together are written together, before more are waited for.
-fn Session.record(edit self, lines: [u8], today: Date) {
+fn Session.record(edit self, lines: [u8], calendar: Calendar) {
   // Each line is applied once, in order, and then all that they added is written.
-  claim before Session.apply(_, line, day) {
-    lines.parts('\n').get(Session.apply.calls.size) is some(next) and line == next and day == today
+  claim before Session.apply(_, line, passed) {
+    lines.parts('\n').get(Session.apply.calls.size) is some(next)
+      and line == next
+      and identical(passed, calendar)
   }
 
   claim before Recorder.take_batch(_) { Session.apply.calls.size == lines.parts('\n').size }
@@ -74,17 +75,17 @@ fn Session.record(edit self, lines: [u8], today: Date) {
 
   for line in lines.split('\n') {
     @line_number += 1
-    @apply(line, today) catch problem { @refuse(problem) }
+    @apply(line, calendar) catch problem { @refuse(problem) }
   }
 
   @write(@recorder.take_batch())
 }
 
-fn Session.apply(edit self, line: [u8], today: Date) {
+fn Session.apply(edit self, line: [u8], calendar: Calendar) {
   claim if succeeds {
-    last events.parse(parsed, day) returned found
+    last events.parse(parsed, passed) returned found
       and parsed == line
-      and day == today
+      and identical(passed, calendar)
       and match found {
         some(event) => @recorder.pending == old @recorder.pending + [event]
           and @recorder.history == old @recorder.history + [event]
@@ -96,7 +97,7 @@ fn Session.apply(edit self, line: [u8], today: Date) {
   claim fails == (events.parse failed _ or Recorder.apply failed _)
   claim if fails { identical(@recorder, old @recorder) }
 
-  if events.parse(line, today) is some(event) { @recorder.apply(event) }
+  if events.parse(line, calendar) is some(event) { @recorder.apply(event) }
 }
 
 fn Session.write(edit self, batch: RawBatch) {

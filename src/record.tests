@@ -54,6 +54,18 @@ test "a line is on the day, in the store's zone, on which its writer reads the e
   })
 }
 
+test "tomorrow moves on while a writer lives" {
+  with_store(() => {
+    set_clock("2027-01-07T23:59:59-03:00")
+    line = "at 2027-01-09T00:00:00-03:00 count signup pix\n"
+    writer = start_writer(line)
+    feed(writer, line)
+    expect signups() == 1
+      and writer.stderr()
+        == "counters: line 1: the time has to be on a day from 2000-01-01 to tomorrow\n"
+  })
+}
+
 test "a writer doesn't guess at a zone that it doesn't know" {
   with_store(() => {
     write_file("s/ranges", checksums.seal("ranges", `{"bounds":[],"zone":"America/Atlantis"}`))
