@@ -4,6 +4,7 @@ import sockets
 import ./calendar
 import ./fold
 import ./labels
+import ./periods { Day, View }
 import ./ranges
 import ./record
 import ./recorder
@@ -28,10 +29,13 @@ data Settings {
 
 data Output {
   json: Bool,  // print JSON instead of tables
+  from: Day?,  // leave out the days before DAY, which is YYYY-MM-DD, today or yesterday
+  to: Day?,    // leave out the days after DAY
 }
 
 Command is cli.Cli
 Settings is cli.Cli { bounds as "--bound DURATION", zone as "--zone NAME" }
+Output is cli.Cli { from as "--from DAY", to as "--to DAY" }
 
 // Only a fold changes the total of a store, or removes anything from it. The two functions that
 // remove files each claim which ones they may.
@@ -68,13 +72,6 @@ const exit_partial: u8 = 1  // The work was done, apart from what standard error
 const exit_failed: u8 = 3
 
 fn run(command: Command) -> u8 {
-  // A report arranges the sums that it has just read.
-  claim before report.by_step(tally, under_way) {
-    last snapshot.read returned seen
-      and identical(tally, seen.tally)
-      and identical(under_way, seen.under_way)
-  }
-
   match command {
     :init(folder, settings) => {
       bounds = if settings.bounds.is_empty() { ranges.default_bounds } else { settings.bounds }
@@ -82,16 +79,46 @@ fn run(command: Command) -> u8 {
       0
     }
     :record(folder) => if record.run(folder.path()) { 0 } else { exit_partial }
-    :report(folder, output) => {
-      seen = snapshot.read(folder.path())
-      steps = report.by_step(seen.tally, seen.under_way)
-      text = if output.json { report.to_json(steps) } else { report.to_text(steps) }
-      io.with_stdout(add => add(text))
-      writer_files.warn_of_damage(seen.damaged)
-      exit_code_for(seen.damaged)
-    }
+    :report(folder, output) => print_report(folder.path(), output)
     :fold(folder) => exit_code_for(fold.run(folder.path()))
   }
+}
+
+fn print_report(path: Path, output: Output) -> u8 {
+  // A report arranges the sums that it has just read.
+  claim before View.sum(_, tally, under_way) {
+    last snapshot.read returned seen
+      and identical(tally, seen.tally)
+      and identical(under_way, seen.under_way)
+  }
+
+  claim before report.by_step(tally, under_way) {
+    last View.sum returned sums
+      and identical(tally, sums.tally)
+      and identical(under_way, sums.under_way)
+  }
+
+  view = view_of(path, output)
+  if view.from is some(from) and view.to is some(to) and from > to {
+    return cli.report(cli.invalid("counters", "--from is after --to"))
+  }
+
+  seen = snapshot.read(path)
+  sums = view.sum(seen.tally, seen.under_way)
+  steps = report.by_step(sums.tally, sums.under_way)
+  text = if output.json { report.to_json(steps) } else { report.to_text(steps) }
+  io.with_stdout(add => add(text))
+  writer_files.warn_of_damage(seen.damaged)
+  exit_code_for(seen.damaged)
+}
+
+fn view_of(path: Path, output: Output) -> View {
+  if output.from is none and output.to is none { return View {} }
+
+  opened = store.open_to_read(path)
+  store_zone = opened.zone_of(opened.load_ranges())
+  today = calendar.Calendar(store_zone, Clock.now()).today
+  View { today, from: output.from?.date_as_of(today), to: output.to?.date_as_of(today) }
 }
 
 fn exit_code_for(damaged: [Text]) -> u8 {

@@ -55,8 +55,8 @@ pub fn rewrite_file(change: fn(Str) -> Text) -> Text {
 }
 
 // Returns the report's rows, without their padding or the heading.
-pub fn report() -> List<Text> {
-  result = run_command("report s")
+pub fn report(options: Str = "") -> List<Text> {
+  result = run_command("report s {options}")
   expect result.exit_code == 0 and result.stderr == ""
   rows_of(result.stdout)
 }
@@ -66,7 +66,7 @@ pub fn rows_of(text: Str) -> List<Text> {
 }
 
 // Returns the count of all the labels of the step "signup".
-pub fn signups() -> Int { signups_in(report()) }
+pub fn signups(options: Str = "") -> Int { signups_in(report(options)) }
 
 pub fn signups_in(rows: [Text]) -> Int {
   row = rows.first_where(row => row.starts_with("signup (all) ")) else return 0

@@ -1,0 +1,125 @@
+import server/scenarios { CommandResult, remove_file, run_command, wait, write_file }
+import ./main
+import ./scenes { feed, fold, record, report, set_clock, signups, start_writer, with_store }
+
+with scenarios
+
+// Leaves the store that the version before days made. Its total has 5 for signup pix, and a dead
+// writer's file has 2 more and a duration of 300ms.
+fn with_older_store(scene: fn()) {
+  pix = `{"step":"signup","label":{"named":"pix"},"measure":`
+  files: List<(Text, Text)> = [
+    ("labels", `3559b25b {"limit":2,"by_step":{"signup":["pix"]}}`),
+    ("ranges", `3ff4b469 {"bounds":[1000000]}`),
+    ("total", `bd62ebae {"tally":{"amounts":[[` + pix + `"count"},"5"]]},"folded":[]}`),
+    (
+      "writers/3281162a-b42b-42b9-b26d-ddfbc9c51aa3.log",
+      `542da8f1 {"added":{"amounts":[[`
+        + pix
+        + `"count"},"2"],[`
+        + pix
+        + `{"took":{"up_to":1000000}}},"1"]]},"begun":{"amounts":[]},"ended":{"amounts":[]}}`,
+    ),
+  ]
+  with_store(() => {
+    set_clock("2027-01-07T12:00:00Z")
+    for (name, line) in files { write_file("s/{name}", "{line}\n") }
+    scene()
+  })
+}
+
+fn with_days_in_older_store(scene: fn()) {
+  input = """
+    at 2026-12-28T03:00:00Z count signup pix 10
+    at 2026-12-28T02:59:59Z count signup pix
+    at 2026-02-30T12:00:00Z count signup ted
+    at 2026-12-30T12:00:00 count signup ted
+    at 2000-01-01T01:59:59Z count signup ted
+    at 2999-01-01T12:00:00Z count signup ted
+    at 2026-12-30T12:00:00Z begin signup ted
+    at 2027-01-05T02:30:00Z count signup cartão 3
+    at 2026-12-31T23:30:00-03:00 count signup boleto 4
+    at 2027-01-01T09:00:00+09:00 time signup pix 2s
+    at 2027-01-03T12:00:00.250-03:00 count kyc pix 0
+    at 2019-01-15T02:30:00Z count signup pix 6
+
+    """
+  with_older_store(() => {
+    result = run_command("record s", input)
+    expect result.exit_code == 1 and result.stdout == ""
+    expect result.stderr.lines().map(line => line.words().get(2)?.trim_suffix(":").to_int())
+      == [3, 4, 5, 6, 7]
+    if each(false, true) { fold() }
+    scene()
+  })
+}
+
+test "--from and --to keep just their days, and leave out what's undated" {
+  with_days_in_older_store(() => {
+    expect run_command("report s --to 2026-12-31") == CommandResult {
+      stdout: """
+        STEP    LABEL       COUNT  UNDER WAY
+        signup  (all)          21          0
+        signup  pix            17          0
+        signup  (overflow)      4          0
+
+        STEP    LABEL  TOOK     TIMES
+        signup  (all)  over 1s      1
+        signup  pix    over 1s      1
+
+        """,
+    }
+
+    expect signups() == 31 and signups("--from 0000-01-01") == 24
+    expect signups("--from 2026-12-28 --to 2026-12-28") == 10
+    expect report("--from 2027-01-03")
+      == ["kyc (all) 0 0", "kyc pix 0 0", "signup (all) 3 0", "signup cartão 3 0"]
+    expect run_command("report s --from 9999-12-31 --json").stdout == `{"steps":[]}` + "\n"
+  })
+}
+
+test "today and yesterday are the store's, whatever TZ says" {
+  scenarios.run(main.main, autostart: false, settings: ["TZ=Asia/Tokyo"], () => {
+    expect run_command("init s --zone America/Manaus") == CommandResult {}
+    set_clock("2026-12-31T23:59:00-04:00")
+    writer = start_writer("count signup pix\nbegin signup card\n")
+    expect report("--from today") == ["signup (all) 1 1", "signup card 0 1", "signup pix 1 0"]
+    expect report("--to yesterday").is_empty()
+
+    // The operation has moved on to the new day, and the count hasn't.
+    wait(1m)
+    feed(writer, "count signup pix 2\n")
+    expect report("--from yesterday --to yesterday") == ["signup (all) 1 0", "signup pix 1 0"]
+    expect report("--from today --to 2027-01-01")
+      == ["signup (all) 2 1", "signup card 0 1", "signup pix 2 0"]
+    expect report("--from 2027-01-02").is_empty()
+  })
+}
+
+test "a wrong DAY, or a --from after the --to, exits with 2" {
+  with_older_store(() => {
+    options = each(
+      "--from tomorrow",
+      "--from Today",
+      "--from 2027-02-29",
+      "--to 2027-1-6",
+      "--to 2027-01-06T00:00:00Z",
+      "--to=",
+      "--from 2027-01-06 --to 2027-01-05",
+      "--from today --to yesterday",
+      "--from today --to 2027-01-06",
+      "--from 2027-01-07 --to yesterday",
+    )
+    result = run_command("report s {options}")
+    expect result.exit_code == 2 and result.stdout == "" and result.stderr != ""
+  })
+}
+
+test "a report doesn't make up a zone that's been lost" {
+  with_older_store(() => {
+    remove_file("s/ranges")
+    result = run_command("report s --from today")
+    expect result.exit_code == 3 and result.stdout == "" and result.stderr.contains("s/ranges")
+    expect signups() == 7
+  })
+}
