@@ -4,7 +4,7 @@ import sockets
 import ./calendar
 import ./fold
 import ./labels
-import ./periods { Day, View }
+import ./periods { Day, Unit, View }
 import ./ranges
 import ./record
 import ./recorder
@@ -31,11 +31,12 @@ data Output {
   json: Bool,  // print JSON instead of tables
   from: Day?,  // leave out the days before DAY, which is YYYY-MM-DD, today or yesterday
   to: Day?,    // leave out the days after DAY
+  by: Unit?,   // split the report into periods
 }
 
 Command is cli.Cli
 Settings is cli.Cli { bounds as "--bound DURATION", zone as "--zone NAME" }
-Output is cli.Cli { from as "--from DAY", to as "--to DAY" }
+Output is cli.Cli { from as "--from DAY", to as "--to DAY", by as "--by" }
 
 // Only a fold changes the total of a store, or removes anything from it. The two functions that
 // remove files each claim which ones they may.
@@ -86,17 +87,13 @@ fn run(command: Command) -> u8 {
 
 fn print_report(path: Path, output: Output) -> u8 {
   // A report arranges the sums that it has just read.
-  claim before View.sum(_, tally, under_way) {
+  claim before View.split(_, tally, under_way) {
     last snapshot.read returned seen
       and identical(tally, seen.tally)
       and identical(under_way, seen.under_way)
   }
 
-  claim before report.by_step(tally, under_way) {
-    last View.sum returned sums
-      and identical(tally, sums.tally)
-      and identical(under_way, sums.under_way)
-  }
+  claim before report.by_period(sums) { last View.split returned split and identical(sums, split) }
 
   view = view_of(path, output)
   if view.from is some(from) and view.to is some(to) and from > to {
@@ -104,21 +101,25 @@ fn print_report(path: Path, output: Output) -> u8 {
   }
 
   seen = snapshot.read(path)
-  sums = view.sum(seen.tally, seen.under_way)
-  steps = report.by_step(sums.tally, sums.under_way)
-  text = if output.json { report.to_json(steps) } else { report.to_text(steps) }
+  shown = report.by_period(view.split(seen.tally, seen.under_way))
+  text = if output.json { report.to_json(shown, view.by) } else { report.to_text(shown, view.by) }
   io.with_stdout(add => add(text))
   writer_files.warn_of_damage(seen.damaged)
   exit_code_for(seen.damaged)
 }
 
 fn view_of(path: Path, output: Output) -> View {
-  if output.from is none and output.to is none { return View {} }
+  if output.from is none and output.to is none and output.by is none { return View {} }
 
   opened = store.open_to_read(path)
   store_zone = opened.zone_of(opened.load_ranges())
   today = calendar.Calendar(store_zone, Clock.now()).today
-  View { today, from: output.from?.date_as_of(today), to: output.to?.date_as_of(today) }
+  View {
+    today,
+    from: output.from?.date_as_of(today),
+    to: output.to?.date_as_of(today),
+    by: output.by,
+  }
 }
 
 fn exit_code_for(damaged: [Text]) -> u8 {

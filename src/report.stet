@@ -1,6 +1,8 @@
-// Arranges a tally by step and label, and prints it.
+// Arranges a report's sums by period, step and label, and prints them.
 import json
+import time { Date }
 import unicode
+import ./periods { Sums, Unit }
 import ./ranges { Range }
 import ./tally { Amount, Key, Label, Measure, Tally }
 
@@ -73,7 +75,7 @@ spec fn shown(steps: Map<Text, Step>, key: Key, column: Column) -> Int {
 }
 
 // Returns the steps, and each step's labels, in order of name. An overflow group comes last.
-pub fn by_step(tally: Tally, under_way: Tally) -> Map<Text, Step> {
+fn by_step(tally: Tally, under_way: Tally) -> Map<Text, Step> {
   claim every key: Key { shown(result, key, :amount(key.measure)) == tally.get(key) }
   claim every key: Key {
     if key.measure is :count { shown(result, key, :under_way) == under_way.get(key) }
@@ -139,26 +141,54 @@ fn Step.rows(self) -> List<(Text, Figures)> {
   rows
 }
 
-pub fn to_text(steps: Map<Text, Step>) -> Text {
-  var counts: List<List<Text>> = [["STEP", "LABEL", "COUNT", "UNDER WAY"]]
-  var timings: List<List<Text>> = [["STEP", "LABEL", "TOOK", "TIMES"]]
-  for name, step in steps {
-    for (label, figures) in step.rows() {
-      counts.push([name, label, "{figures.count}", "{figures.under_way}"])
-      for range in figures.ranges() {
-        timings.push([name, label, range.describe(), "{figures.timings[range]}"])
+// A report that isn't split has one period with no start, unless it has no rows.
+pub data Period { start: Date?, steps: Map<Text, Step> }
+
+// Returns the periods oldest first, after the undated one.
+pub fn by_period(periods: Map<Date?, Sums>) -> List<Period> {
+  entries = periods.entry_list().sorted_by(entry => entry.key?.day_number() else Int.min_value())
+  entries.map(entry => Period {
+    start: entry.key,
+    steps: by_step(entry.value.tally, entry.value.under_way),
+  })
+}
+
+pub fn to_text(periods: [Period], by: Unit?) -> Text {
+  heading: List<Text> = if by is none { [] } else { ["PERIOD"] }
+  var counts: List<List<Text>> = [heading + ["STEP", "LABEL", "COUNT", "UNDER WAY"]]
+  var timings: List<List<Text>> = [heading + ["STEP", "LABEL", "TOOK", "TIMES"]]
+  for period in periods {
+    lead: List<Text> = if by is some(unit) { [unit.name_of(period.start)] } else { [] }
+    for name, step in period.steps {
+      for (label, figures) in step.rows() {
+        counts.push(lead + [name, label, "{figures.count}", "{figures.under_way}"])
+        for range in figures.ranges() {
+          timings.push(lead + [name, label, range.describe(), "{figures.timings[range]}"])
+        }
       }
     }
   }
 
-  text = unicode.format_table(counts, [:left, :left, :right, :right])
+  left = heading.map(_ => unicode.Align.left)
+  text = unicode.format_table(counts, left + [:left, :left, :right, :right])
   if timings.size == 1 { return text }
-  "{text}\n{unicode.format_table(timings, [:left, :left, :left, :right])}"
+  "{text}\n{unicode.format_table(timings, left + [:left, :left, :left, :right])}"
 }
 
 // Amounts are written with `raw`, since the library would put an i128 in quotes.
-pub fn to_json(steps: Map<Text, Step>) -> Text {
-  "{json.object().raw_list("steps", steps.map(step_json)).finish()}\n"
+pub fn to_json(periods: [Period], by: Unit?) -> Text {
+  object = if by is some(unit) {
+    json.object().raw_list("periods", periods.map(period => period_json(period, unit)))
+  } else {
+    json.object().raw_list("steps", periods.flat_map(period => period.steps.map(step_json)))
+  }
+
+  "{object.finish()}\n"
+}
+
+fn period_json(period: Period, unit: Unit) -> Text {
+  object = json.object().text("period", unit.name_of(period.start))
+  object.raw_list("steps", period.steps.map(step_json)).finish()
 }
 
 fn step_json(name: Text, step: Step) -> Text {
