@@ -1,8 +1,9 @@
 // Compares the whole program with a plain list of what the scripts have said.
 import json { Json }
+import time { Date }
 import unix
-import server/scenarios { HostProcess, read_file, run_command, start_command, wait }
-import ./scenes { feed, rows_of, signups_in, start_writer, with_store }
+import server/scenarios { HostProcess, move_clock, read_file, run_command, start_command, wait }
+import ./scenes { feed, rows_of, set_clock, signups_in, start_writer, with_older_store, with_store }
 
 type Script = first | second
 type StepName = login | signup
@@ -14,9 +15,52 @@ type GroupSignal = unix.SignalKind where it is :hup | :int | :quit | :term
 
 type Verb = count | time | begin | end
 
+// Days are counted from Monday, December 21, 2026. A scene starts on the last day of that year.
+type DayNumber = Int where 0 <= it <= 20
+const first_today = 10
+
+fn day_text(number: Int) -> Text {
+  "{Date { year: 2026, month: 12, day: 21 }.plus_days(number) else panic("it's near")}"
+}
+
+// The first or the last second of a day in São Paulo.
+data At { day: DayNumber, is_late: Bool }
+
+fn at_text(at: At?) -> Text {
+  At { day, is_late } = at else return ""
+  if is_late { "at {day_text(day + 1)}T02:59:59Z " } else { "at {day_text(day)}T03:00:00Z " }
+}
+
+// A report's options.
+data Question { from: DayNumber? = none, to: DayNumber? = none, by: Unit? = none }
+
+fn Question.options(self) -> Text {
+  var text = ""
+  if @from is some(day) { text.add(" --from {day_text(day)}") }
+  if @to is some(day) { text.add(" --to {day_text(day)}") }
+  if @by is some(unit) { text.add(" --by {unit.name}") }
+  text
+}
+
+// Returns what a row starts with if it has this day's figures, or none if no row has them.
+fn Question.period_of(self, day: Int?) -> Text? {
+  number = day else {
+    if @from is not none or @to is not none { return none }
+    return if @by is none { "" } else { "(undated) " }
+  }
+
+  if (@from is some(from) and number < from) or (@to is some(to) and number > to) { return none }
+  match @by {
+    none => ""
+    some(:day) => "{day_text(number)} "
+    some(:week) => "{day_text(number - number % 7)} "
+    some(:month) => "{day_text(number)[..7]} "
+  }
+}
+
 type Move =
-  | count(Subject, u8)
-  | time(Subject, is_slow: Bool)
+  | count(Subject, u8, At?)
+  | time(Subject, is_slow: Bool, At?)
   | begin(Subject)
   | end(Subject)
   | long_name(Subject, Verb, is_step: Bool)
@@ -24,15 +68,23 @@ type Move =
   | kill(Script)
   | signal(Script, GroupSignal)
   | fold
+  | next_day
 
 type Moves = List<Move> where it.size <= 24
 
 // `seen` has each step's labels in order of arrival. The first two have places.
 data Model {
   seen: List<(StepName, LabelName)> = [],
-  counts: List<(Subject, Int)> = [],
-  timings: List<(Subject, Bool)> = [],
+  counts: List<(Subject, Int, Int?)> = [],
+  timings: List<(Subject, Bool, Int?)> = [],
   open: List<Subject> = [],
+  today: Int = first_today,
+}
+
+// What `with_older_store` has.
+fn Model.of_older_store() -> Model {
+  pix = Subject { script: :first, step: :signup, label: :pix }
+  Model { seen: [(:signup, :pix)], counts: [(pix, 7, none)], timings: [(pix, false, none)] }
 }
 
 fn Model.row_of(self, subject: Subject) -> Text {
@@ -44,37 +96,50 @@ fn Model.is_in(self, subject: Subject, step: StepName, row: Str) -> Bool {
   subject.step == step and (row == "(all)" or @row_of(subject) == row)
 }
 
-// A row of zeros says nothing, so it's left out here, and of the real report too.
-fn Model.rows(self) -> List<Text> {
+fn Model.rows(self, question: Question = Question {}) -> List<Text> {
+  days = @counts.map(entry => entry.2) + @timings.map(entry => entry.2) + [some(@today)]
   var counts = List<Text>(), timings = List<Text>()
-  for step in StepName.all {
-    for row in ["(all)", "boleto", "card", "pix", "(overflow)"] {
-      count = @counts.filter(pair => @is_in(pair.0, step, row)).sum(pair => pair.1)
-      open = @open.count(subject => @is_in(subject, step, row))
-      if count + open > 0 { counts.push("{step.name} {row} {count} {open}") }
+  for period in Set.of(days.filter_map(day => question.period_of(day))).keys().sorted() {
+    for step in StepName.all {
+      for row in ["(all)", "boleto", "card", "pix", "(overflow)"] {
+        counted = @counts.filter(
+          entry => @is_in(entry.0, step, row) and question.period_of(entry.2) == period
+        )
+        timed = @timings.filter(
+          entry => @is_in(entry.0, step, row) and question.period_of(entry.2) == period
+        )
+        open = @open.count(
+          subject => @is_in(subject, step, row) and question.period_of(@today) == period
+        )
+        if counted.size + timed.size + open == 0 { continue }
 
-      for (is_slow, range) in [(false, "up to 1s"), (true, "over 1s")] {
-        times = @timings.count(pair => pair.1 == is_slow and @is_in(pair.0, step, row))
-        if times > 0 { timings.push("{step.name} {row} {range} {times}") }
+        counts.push("{period}{step.name} {row} {counted.sum(entry => entry.1)} {open}")
+        for (is_slow, range) in [(false, "up to 1s"), (true, "over 1s")] {
+          times = timed.count(entry => entry.1 == is_slow)
+          if times > 0 { timings.push("{period}{step.name} {row} {range} {times}") }
+        }
       }
     }
   }
 
-  join_tables(counts, timings)
+  join_tables(counts, timings, question)
 }
 
-fn join_tables(counts: List<Text>, timings: List<Text>) -> List<Text> {
-  if timings.is_empty() { counts } else { counts + ["", "STEP LABEL TOOK TIMES"] + timings }
+fn join_tables(counts: List<Text>, timings: List<Text>, question: Question) -> List<Text> {
+  heading = "{if question.by is none { "" } else { "PERIOD " }}STEP LABEL TOOK TIMES"
+  if timings.is_empty() { counts } else { counts + ["", heading] + timings }
 }
 
 fn Model.follow(edit self, move: Move) {
-  if move is :count(subject, _) | :time(subject, _) | :begin(subject) {
+  if move is :count(_, _, some(at)) | :time(_, _, some(at)) and at.day > @today + 1 { return }
+  if move is :count(subject, _, _) | :time(subject, _, _) | :begin(subject) {
     @seen.push_unique((subject.step, subject.label))
   }
 
   match move {
-    :count(subject, amount) => @counts.push((subject, amount))
-    :time(subject, is_slow) => @timings.push((subject, is_slow))
+    :count(subject, amount, at) => @counts.push((subject, amount, at?.day else @today))
+    :time(subject, is_slow, at) => @timings.push((subject, is_slow, at?.day else @today))
+    :next_day => @today += 1
     :begin(subject) => @open.push(subject)
     :end(subject) => if @open.find(subject) is some(at) { @open.remove(at) }
     :finish(script) | :kill(script) => @open.retain(subject => subject.script != script)
@@ -82,15 +147,15 @@ fn Model.follow(edit self, move: Move) {
   }
 }
 
-fn Subject.line(self, verb: Str, operand: Str = "") -> (Script, Text) {
-  (@script, "{verb} {@step.name} {@label.name} {operand}\n")
+fn Subject.line(self, verb: Str, operand: Str = "", at: At? = none) -> (Script, Text) {
+  (@script, "{at_text(at)}{verb} {@step.name} {@label.name} {operand}\n")
 }
 
 // Returns the script that speaks in this move, and its line.
 fn line_of(move: Move) -> (Script, Text)? {
   match move {
-    :count(subject, amount) => subject.line("count", "{amount}")
-    :time(subject, is_slow) => subject.line("time", if is_slow { "1001ms" } else { "1s" })
+    :count(subject, amount, at) => subject.line("count", "{amount}", at)
+    :time(subject, is_slow, at) => subject.line("time", if is_slow { "1001ms" } else { "1s" }, at)
     :begin(subject) => subject.line("begin")
     :end(subject) => subject.line("end")
     :long_name(subject, verb, is_step) => {
@@ -98,24 +163,27 @@ fn line_of(move: Move) -> (Script, Text)? {
       names = if is_step { "{long} {subject.label.name}" } else { "{subject.step.name} {long}" }
       (subject.script, "{verb.name} {names} {if verb is :time { "1s" } else { "" }}\n")
     }
-    :finish(_) | :kill(_) | :signal(_, _) | :fold => none
+    :finish(_) | :kill(_) | :signal(_, _) | :fold | :next_day => none
   }
 }
 
 fn play(edit writers: [HostProcess], move: Move) {
   if line_of(move) is some((script, line)) { feed(writers[Int(script)], line) }
   match move {
-    :count(_, _) | :time(_, _) | :begin(_) | :end(_) | :long_name(_, _, _) => {}
+    :count(_, _, _) | :time(_, _, _) | :begin(_) | :end(_) | :long_name(_, _, _) => {}
     :finish(script) => writers[Int(script)].close_input()
     :kill(script) => writers[Int(script)].signal(:kill)
     :signal(script, kind) => writers[Int(script)].signal(kind)
     :fold => scenes.fold()
+    :next_day => move_clock(24h)
   }
 
   if move is :finish(script) | :kill(script) { writers[Int(script)] = start_writer("") }
 }
 
 data JsonReport is Json { steps: List<JsonStep> }
+data JsonSplitReport is Json { periods: List<JsonPeriod> }
+data JsonPeriod is Json { period: Text, steps: List<JsonStep> }
 
 data JsonStep is Json {
   step: Text,
@@ -129,9 +197,18 @@ data JsonLabel is Json { label: Text, count: Int, under_way: Int, timings: List<
 data JsonTiming is Json { above_us: Int?, up_to_us: Int?, times: Int }
 
 // Returns the rows that the tables should have, if their one bound is 1s.
-fn rows_of_json(text: Str) -> List<Text> {
+fn rows_of_json(text: Str, question: Question) -> List<Text> {
+  steps = if question.by is none {
+    json.decode<JsonReport>(text).steps
+  } else {
+    json.decode<JsonSplitReport>(text).periods.flat_map(period => {
+      expect not period.steps.is_empty()
+      period.steps.map(step => JsonStep { ..step, step: "{period.period} {step.step}" })
+    })
+  }
+
   var counts = List<Text>(), timings = List<Text>()
-  for step in json.decode<JsonReport>(text).steps {
+  for step in steps {
     all = JsonLabel {
       label: "(all)",
       count: step.count,
@@ -153,20 +230,46 @@ fn rows_of_json(text: Str) -> List<Text> {
     }
   }
 
-  join_tables(counts, timings)
+  join_tables(counts, timings, question)
 }
 
-test "every report agrees with a plain list of events" (moves: Moves) with scenarios {
-  with_store("--max-labels 2 --bound 1s", () => {
-    var model = Model {}, writers = [start_writer(""), start_writer("")]
-    for move in moves {
-      play(edit writers, move)
-      model.follow(move)
-      rows = scenes.report()
-      expect rows.filter(row => not row.ends_with(" 0 0")) == model.rows()
-      expect rows_of_json(run_command("report s --json").stdout) == rows
-    }
-  })
+fn Model.check_report(self, question: Question) {
+  command = "report s{question.options()}"
+  if question.from is some(from) and question.to is some(to) and from > to {
+    expect run_command(command).exit_code == 2
+    return
+  }
+
+  rows = scenes.report(question.options())
+  expect rows == @rows(question)
+  expect rows_of_json(run_command("{command} --json").stdout, question) == rows
+}
+
+fn set_clock_to_first_day() { set_clock("{day_text(first_today)}T22:00:00-03:00") }
+
+fn check_moves(take model: Model, moves: Moves, question: Question) {
+  set_clock_to_first_day()
+  var writers = [start_writer(""), start_writer("")]
+  for move in moves {
+    play(edit writers, move)
+    model.follow(move)
+    model.check_report(Question {})
+    model.check_report(question)
+  }
+
+  for unit in Unit.all { model.check_report(Question { by: unit }) }
+}
+
+test "every report agrees with a plain list of events" (
+  moves: Moves,
+  question: Question,
+  is_older: Bool,
+) with scenarios {
+  if is_older {
+    with_older_store(() => check_moves(Model.of_older_store(), moves, question))
+  } else {
+    with_store("--max-labels 2 --bound 1s", () => check_moves(Model {}, moves, question))
+  }
 }
 
 test "a line adds little to its writer's file, whatever came before it" (moves: Moves)
@@ -185,9 +288,10 @@ test "a line adds little to its writer's file, whatever came before it" (moves: 
 
 type PieceSize = Int where 1 <= it <= 100
 
-// Returns a store's report and a writer's complaints, after it has read the input in pieces of
-// these sizes, and then the rest in one.
-fn outcome_of(store: Str, input: Str, sizes: [PieceSize]) -> (Text, Text) {
+// Returns a store's plain and daily reports and a writer's complaints, after it has read the input
+// in pieces of these sizes, and then the rest in one.
+fn outcome_of(store: Str, input: Str, sizes: [PieceSize]) -> (Text, Text, Text) {
+  set_clock_to_first_day()
   expect run_command("init {store} --max-labels 2 --bound 1s").exit_code == 0
   writer = start_command("record {store}")
   var at = 0
@@ -198,7 +302,11 @@ fn outcome_of(store: Str, input: Str, sizes: [PieceSize]) -> (Text, Text) {
   }
 
   feed(writer, input[at..])
-  (run_command("report {store}").stdout, writer.stderr())
+  (
+    run_command("report {store}").stdout,
+    run_command("report {store} --by day").stdout,
+    writer.stderr(),
+  )
 }
 
 test "a report agrees with that list however the pipe cuts the input" (
@@ -215,7 +323,8 @@ test "a report agrees with that list however the pipe cuts the input" (
 
   with_store(() => {
     whole = outcome_of("whole", input, [])
-    expect rows_of(whole.0).filter(row => not row.ends_with(" 0 0")) == model.rows()
+    expect rows_of(whole.0) == model.rows()
+    expect rows_of(whole.1) == model.rows(Question { by: :day })
     expect outcome_of("cut", input, sizes) == whole
   })
 }

@@ -1,32 +1,10 @@
-import server/scenarios { CommandResult, remove_file, run_command, wait, write_file }
+import server/scenarios { CommandResult, remove_file, run_command, wait }
 import ./main
-import ./scenes { feed, fold, record, report, set_clock, signups, start_writer, with_store }
+import ./scenes {
+  feed, fold, record, report, set_clock, signups, start_writer, with_older_store, with_store,
+}
 
 with scenarios
-
-// Leaves the store that the version before days made. Its total has 5 for signup pix, and a dead
-// writer's file has 2 more and a duration of 300ms.
-fn with_older_store(scene: fn()) {
-  pix = `{"step":"signup","label":{"named":"pix"},"measure":`
-  files: List<(Text, Text)> = [
-    ("labels", `3559b25b {"limit":2,"by_step":{"signup":["pix"]}}`),
-    ("ranges", `3ff4b469 {"bounds":[1000000]}`),
-    ("total", `bd62ebae {"tally":{"amounts":[[` + pix + `"count"},"5"]]},"folded":[]}`),
-    (
-      "writers/3281162a-b42b-42b9-b26d-ddfbc9c51aa3.log",
-      `542da8f1 {"added":{"amounts":[[`
-        + pix
-        + `"count"},"2"],[`
-        + pix
-        + `{"took":{"up_to":1000000}}},"1"]]},"begun":{"amounts":[]},"ended":{"amounts":[]}}`,
-    ),
-  ]
-  with_store(() => {
-    set_clock("2027-01-07T12:00:00Z")
-    for (name, line) in files { write_file("s/{name}", "{line}\n") }
-    scene()
-  })
-}
 
 fn with_days_in_older_store(scene: fn()) {
   input = """

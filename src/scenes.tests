@@ -18,6 +18,30 @@ pub fn with_store(settings: Str = "", scene: fn()) {
   })
 }
 
+// Leaves the store that the version before days made. Its total has 5 for signup pix, and a dead
+// writer's file has 2 more and a duration of 300ms.
+pub fn with_older_store(scene: fn()) {
+  pix = `{"step":"signup","label":{"named":"pix"},"measure":`
+  files: List<(Text, Text)> = [
+    ("labels", `3559b25b {"limit":2,"by_step":{"signup":["pix"]}}`),
+    ("ranges", `3ff4b469 {"bounds":[1000000]}`),
+    ("total", `bd62ebae {"tally":{"amounts":[[` + pix + `"count"},"5"]]},"folded":[]}`),
+    (
+      "writers/3281162a-b42b-42b9-b26d-ddfbc9c51aa3.log",
+      `542da8f1 {"added":{"amounts":[[`
+        + pix
+        + `"count"},"2"],[`
+        + pix
+        + `{"took":{"up_to":1000000}}},"1"]]},"begun":{"amounts":[]},"ended":{"amounts":[]}}`,
+    ),
+  ]
+  with_store(() => {
+    set_clock("2027-01-07T12:00:00Z")
+    for (name, line) in files { write_file("s/{name}", "{line}\n") }
+    scene()
+  })
+}
+
 // Sets the machine's clock to an RFC 3339 time, or just after, since it moves in whole
 // milliseconds.
 pub fn set_clock(to: Str) {
