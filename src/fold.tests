@@ -3,24 +3,35 @@ import tasks
 import server/scenarios { CommandResult, power_loss, read_file, run_command, wait, write_file }
 import ./checksums
 import ./scenes {
-  feed, fold, max_file_operations, record, report, rewrite_file, signups, start_writer, with_store,
-  writers_files,
+  feed, fold, max_file_operations, record, report, rewrite_file, set_clock, signups, start_writer,
+  with_store, writers_files,
 }
 
 with scenarios
 
 // Leaves 15 sign-ups: 1 in the total, 2 from a finished writer, 4 from a killed one and 8 from a
-// living one.
+// living one. They're spread over three days.
 fn with_writers(scene: fn()) {
   with_store(() => {
-    record("count signup pix\n")
+    set_clock("2027-01-07T12:00:00Z")
+    record("at 2027-01-05T12:00:00Z count signup pix\n")
     fold()
-    record("count signup card 2\n")
-    start_writer("count signup pix 4\n").signal(:kill)
+    record("at 2027-01-06T12:00:00Z count signup card 2\n")
+    start_writer("at 2027-01-05T12:00:00Z count signup pix 4\n").signal(:kill)
     _alive = start_writer("count signup pix 8\n")
     scene()
   })
 }
+
+// What `with_writers` leaves.
+const by_day: List<Text> = [
+  "2027-01-05 signup (all) 5 0",
+  "2027-01-05 signup pix 5 0",
+  "2027-01-06 signup (all) 2 0",
+  "2027-01-06 signup card 2 0",
+  "2027-01-07 signup (all) 8 0",
+  "2027-01-07 signup pix 8 0",
+]
 
 test "a fold removes the dead writers' files, and the report stays the same" {
   with_writers(() => {
@@ -120,11 +131,11 @@ test "a fold that's killed, loses power or meets a bad disk changes no figure" {
   with_writers(() => {
     before = report()
     _ = simulate(() => run_command("fold s"))
-    expect report() == before
+    expect report() == before and report("--by day") == by_day
     fold()
-    expect report() == before
+    expect report() == before and report("--by day") == by_day
     power_loss()
-    expect report() == before
+    expect report() == before and report("--by day") == by_day
   })
 }
 
@@ -136,20 +147,26 @@ test "nor do two such folds in a row" {
       _ = run_command("fold s")
     })
 
-    expect report() == before
+    expect report() == before and report("--by day") == by_day
   })
 }
 
 // The second fold forgets the names that the first one removed.
 test "a report is right if two whole folds come between any two of its steps" {
   with_writers(() => {
-    operation = each(1..=max_file_operations)
-    (seen, folds) = sim.pause_at_file_operation(operation, 1m, signups, _ => {
-      fold()
-      fold()
-    })
+    (options, operation) = (each("", "--by day"), each(1..=max_file_operations))
+    before = report(options)
+    (seen, folds) = sim.pause_at_file_operation(
+      operation,
+      1m,
+      () => report(options),
+      _ => {
+        fold()
+        fold()
+      },
+    )
 
-    expect seen == 15
+    expect seen == before and signups() == 15
     if operation == max_file_operations { expect folds is none }
   })
 }
@@ -159,7 +176,7 @@ test "a report is right, without waiting, between any two steps of a fold" {
     operation = each(1..=max_file_operations)
     (_, seen) = sim.pause_at_file_operation(operation, 1m, fold, _ => {
       started = Clock.monotonic()
-      expect signups() == 15
+      expect signups() == 15 and report("--by day") == by_day
       expect Clock.monotonic() - started < 1s
     })
 

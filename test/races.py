@@ -36,10 +36,25 @@ def figures():
     return counts
 
 
+def figures_by_day():
+    """Returns the count for each day and label."""
+    periods = json.loads(run("report", "store", "--json", "--by", "day"))["periods"]
+    return {
+        (period["period"], row["label"]): row["count"]
+        for period in periods
+        for row in period["steps"][0]["labels"]
+    }
+
+
+def day_of(script):
+    return f"2026-12-0{script + 1}"
+
+
 def write(script):
     for number in range(WRITERS_PER_SCRIPT):
+        line = f"at {day_of(script)}T12:00:00Z count signup label{script}-{number % 3}\n"
         started[script] += 1
-        run("record", "store", lines=f"count signup label{script}-{number % 3}\n")
+        run("record", "store", lines=line)
         finished[script] += 1
 
 
@@ -63,9 +78,21 @@ def report():
         last = counts
 
 
+def report_by_day():
+    last = {}
+    while not done.is_set():
+        least = list(finished)
+        counts = figures_by_day()
+        for script in range(SCRIPTS):
+            count = sum(count for (day, _), count in counts.items() if day == day_of(script))
+            assert least[script] <= count <= started[script], (least, counts, started)
+        assert all(counts.get(key, 0) >= count for key, count in last.items()), (last, counts)
+        last = counts
+
+
 run("init", "store", "--max-labels", str(MAX_LABELS))
-with ThreadPoolExecutor(SCRIPTS + 4) as pool:
-    others = [pool.submit(job) for job in (fold, fold, report, report)]
+with ThreadPoolExecutor(SCRIPTS + 5) as pool:
+    others = [pool.submit(job) for job in (fold, fold, report, report, report_by_day)]
     try:
         list(pool.map(write, range(SCRIPTS)))
     finally:
