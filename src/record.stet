@@ -23,6 +23,9 @@ pub fn run(path: Path) -> Bool {
     last Store.permissions returned of_store and permissions == of_store
   }
 
+  // The total grows with every day, and a writer mustn't slow down as it does.
+  claim never uses Store.load_total
+
   opened = store.open_to_edit(path)
   labels = opened.load_labels()
   recorder = Recorder(opened.load_ranges())
