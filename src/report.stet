@@ -74,23 +74,32 @@ spec fn shown(steps: Map<Text, Step>, key: Key, column: Column) -> Int {
   if steps.get(key.step) is some(step) { step.get(key.label, column) } else { 0 }
 }
 
-// Returns the steps, and each step's labels, in order of name. An overflow group comes last.
-fn by_step(tally: Tally, under_way: Tally) -> Map<Text, Step> {
-  claim every key: Key { shown(result, key, :amount(key.measure)) == tally.get(key) }
-  claim every key: Key {
-    if key.measure is :count { shown(result, key, :under_way) == under_way.get(key) }
+spec fn shows_exactly(steps: Map<Text, Step>, sums: Sums) -> Bool {
+  every key: Key {
+    if key.day is none {
+      shown(steps, key, :amount(key.measure)) == sums.tally.get(key)
+        and if key.measure is :count { shown(steps, key, :under_way) == sums.under_way.get(key) }
+    }
   }
+}
 
+// Returns the steps, and each step's labels, in order of name. An overflow group comes last.
+fn by_step(sums: Sums) -> Map<Text, Step> {
+  claim shows_exactly(result, sums)
+
+  Sums { tally, under_way } = sums
   var steps = Map<Text, Step>()
   keys = keys_in_order(tally, under_way)
   for done, key in keys {
     invariant every other: Key {
-      shown(steps, other, :amount(other.measure))
-        == if keys[..done].has(other) { tally.get(other) } else { 0 }
+      if other.day is none {
+        shown(steps, other, :amount(other.measure))
+          == if keys[..done].has(other) { tally.get(other) } else { 0 }
+      }
     }
 
     invariant every other: Key {
-      if other.measure is :count {
+      if other.day is none and other.measure is :count {
         shown(steps, other, :under_way)
           == if keys[..done].has(other) { under_way.get(other) } else { 0 }
       }
@@ -146,11 +155,13 @@ pub data Period { start: Date?, steps: Map<Text, Step> }
 
 // Returns the periods oldest first, after the undated one.
 pub fn by_period(periods: Map<Date?, Sums>) -> List<Period> {
-  entries = periods.entry_list().sorted_by(entry => entry.key?.day_number() else Int.min_value())
-  entries.map(entry => Period {
-    start: entry.key,
-    steps: by_step(entry.value.tally, entry.value.under_way),
-  })
+  claim is_permutation(result.map(period => period.start), periods.keys())
+  claim every period in result {
+    periods.get(period.start) is some(sums) and shows_exactly(period.steps, sums)
+  }
+
+  starts = periods.keys().sorted_by(start => start?.day_number() else Int.min_value())
+  starts.map(start => Period { start, steps: by_step(periods[start]) })
 }
 
 pub fn to_text(periods: [Period], by: Unit?) -> Text {
