@@ -109,6 +109,9 @@ fn print_report(path: Path, output: Output) -> u8 {
 }
 
 fn view_of(path: Path, output: Output) -> View {
+  // Like the rest of a report, this changes nothing in the store.
+  claim never uses files except [files.read]
+
   if output.from is none and output.to is none and output.by is none { return View {} }
 
   opened = store.open_to_read(path)
