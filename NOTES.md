@@ -63,9 +63,9 @@ None.
   isn't `America/Sao_Paulo`, and a name's case matters.
 - A line that arrives in pieces is read when its newline is. That settles its day, and which day is
   tomorrow, however long its writer then waits.
-- The time after `at` is one word of strict RFC 3339, so its offset is like `-03:00`, and not `-0300`
-  or `-03`. A second of 60 exists only at 23:59 UTC on June 30 or December 31, and is on the day of
-  the second before it.
+- The time after `at` is one word of strict RFC 3339, so its offset is like `-03:00`, and not
+  `-0300` or `-03`. A second of 60 is accepted only at 23:59 UTC on any June 30 or December 31, and
+  is on the day of the second before it.
 - If a line's `at` time is wrong, the message is about that, whatever else is wrong with the line.
 - A report reads the clock once, as it starts. It needs `ranges`, which has the zone, only if it has
   `--from`, `--to` or `--by`.
