@@ -1,7 +1,9 @@
 # Notes
 
 ## Open questions
-None.
+- Should `limit` be able to go below the number of labels that a step already has? Today it exits
+  with 3 and changes nothing. Taking a place away would lower that label's figures (rule 1), and
+  leaving it would show more labels than allowed (rule 5). To allow it, one of those has to give.
 
 ## What must always hold
 1. A count or a timing that a report has shown, for any day or for all, is never lower in a later
@@ -9,7 +11,8 @@ None.
 2. Nothing is counted twice, on any day, even if a fold is killed or a report runs during one.
 3. What a writer has written is counted, whether it's alive, has finished or was killed.
 4. An operation is shown as under way only while its writer is alive.
-5. A step never shows more labels than allowed, and the rest still add to its total.
+5. A step never shows more labels than the store's limit now allows, and the rest still add to its
+   total.
 6. A duration is counted in exactly one timing range, the one that it lies in.
 7. No script's umask changes who can report on a store or fold it.
 8. No name of more than 200 bytes gets into a store. One that's already there keeps its place and
@@ -18,6 +21,9 @@ None.
    a whole report add up exactly to the plain one.
 10. A store that an older version made keeps every figure, as undated. An older copy of the program
     never strips a store's days.
+11. Once `limit` has succeeded, the store has that limit until it's set again, even after a power
+    cut.
+12. A `limit` that's killed leaves the old limit or the new one, and a store that works.
 
 ## Other rules
 - A line counts once its writer has written it, which it does as soon as the line arrives. Lines
@@ -41,26 +47,34 @@ None.
   name. Its message gives the limit and not the name. If its form, N or duration is wrong too, the
   message is about that instead.
 - The allowed number of labels is for each step, and steps have no limit in number. The first labels
-  to arrive get the places, for good.
+  to arrive while there's room get the places, for good.
 - Counts, timings and operations under way share a step's places for labels. A label arrives with
-  its first `count` (even of 0), `time` or `begin`, and a wrong line takes no place.
+  each `count` (even of 0), `time` or `begin`. An `end` or a wrong line takes no place.
+- `limit` can go as low as the most places that any step has given. That includes a place with no
+  row in a report, as when its label only had operations, and they've ended.
+- An operation that began in `(overflow)` stays there until it ends, even if its label gets a place
+  meanwhile. An `end` closes its writer's oldest operation with that step and label.
+- If the disk fails after `limit` has put the new limit in place, it puts the old one back. If that
+  fails too, it says that the store may have either.
+- An older copy's writer never undoes a new limit, or goes over it. If it's running when the limit
+  is raised, it may go on using `(overflow)`, and show too many operations under way until it ends.
 - A writer's lines give the same report however the pipe cuts them.
 - N is from 0 to 2^63 - 1. A duration is rounded down to a microsecond.
 - A writer that can't record says so at once, and stops being alive. It reads and drops the rest of
   its input, so that its script isn't killed by SIGPIPE. So does one whose command line is wrong.
 - A writer can't record once its file has been removed or replaced. It finds that out at its next
-  line.
+  line. Nor can it once `labels` is lost or damaged, if a line's label has no place.
 - A writer is alive while its input is open, so a script's background child that inherits the pipe
   keeps it alive, and a killed script's operations under way. A suspended writer is alive too.
 - Anyone may start a fold, and nothing folds by itself. Folds wait for one another.
-- A writer waits only to give a new label its place, and only for `init` or another writer that's
-  doing the same. It may wait for ever, as when that one is suspended.
+- A writer waits only to give a new label its place, and only for `init`, `limit` or another writer
+  that's doing the same. It may wait for ever, as when that one is suspended, and so may `limit`.
 - A writer's file takes the nine read, write and execute bits of `ranges`, and not its setuid,
   setgid or sticky bit, or its ACL. A writer that can't set them can't record.
 - A writer that's starting, or is killed or fails at any moment of its start, makes nobody's report
   or fold fail. It may leave an empty `.new` file, which stays until a fold that may open it.
-- A store's settings can't be changed after `init`. Zones are compared by name, so `Brazil/East`
-  isn't `America/Sao_Paulo`, and a name's case matters.
+- A store's timing ranges and zone can't be changed after `init`. Zones are compared by name, so
+  `Brazil/East` isn't `America/Sao_Paulo`, and a name's case matters.
 - A line that arrives in pieces is read when its newline is. That settles its day, and which day is
   tomorrow, however long its writer then waits.
 - The time after `at` is one word of strict RFC 3339, so its offset is like `-03:00`, and not
