@@ -12,10 +12,28 @@ pub type Labels { pub readonly limit: Limit, pub readonly by_step: Map<Text, Set
 
 pub Labels is Json { is_saved = true }
 
+pub type LimitTooLow { step: Text, places: Int }
+
+pub LimitTooLow is Shown {
+  fn text(self) -> LogLine {
+    "the limit can't be below {@places}, since the step {@step} already has that many labels"
+  }
+}
+
 pub fn Labels.new(limit: Limit) -> Labels { Labels { limit } }
 
 pub fn Labels.has(self, step: Str, name: Str) -> Bool {
   @by_step.get(step) is some(names) and names.has(name)
+}
+
+// Fails if a step already has more places. Taking one away would make its label's figures fall.
+pub fn Labels.with_limit(self, limit: Limit) -> Labels {
+  if @by_step.keys().max_by(step => @by_step[step].size) is some(fullest) {
+    places = @by_step[fullest].size
+    if places > limit { fail LimitTooLow { step: fullest, places } }
+  }
+
+  Labels { ..self, limit }
 }
 
 // The overflow group needs no place.

@@ -15,10 +15,11 @@ import ./writer_files
 
 // Collects counts and timings from short-lived scripts in the folder STORE.
 type Command =
-  | init(store: cli.File, Settings)  // make a store
-  | record(store: cli.File)          // record the lines on standard input, until it ends
-  | report(store: cli.File, Output)  // print the figures
-  | fold(store: cli.File)            // move dead writers' files into the permanent total
+  | init(store: cli.File, Settings)          // make a store
+  | record(store: cli.File)                  // record the lines on standard input, until it ends
+  | report(store: cli.File, Output)          // print the figures
+  | fold(store: cli.File)                    // move dead writers' files into the permanent total
+  | limit(store: cli.File, n: labels.Limit)  // set how many labels each step shows by name
 
 data Settings {
   max_labels: labels.Limit = 100,  // how many labels each step shows by name
@@ -45,7 +46,15 @@ claim never uses io.Folder.remove except [fold.fold_logs, writer_files.remove_ab
 
 // Those rules can't be evaded by another call that changes files.
 claim never uses fold.fold_logs except [fold.run]
-claim never uses store.save except [store.create, store.Store.save_total, store.Store.admit_in_turn]
+
+claim never uses store.save except [
+  store.create,
+  store.Store.save_total,
+  store.Store.admit_in_turn,
+  store.Store.set_limit_in_turn,
+]
+
+claim never uses store.Store.set_limit_in_turn except [store.Store.set_limit]
 claim never uses store.Store.admit_in_turn except [store.Store.admit_labels]
 claim never uses writer_files.Writer.append except [record.Session.write]
 claim never uses io.File.add except [store.save, writer_files.Writer.append]
@@ -82,6 +91,10 @@ fn run(command: Command) -> u8 {
     :record(folder) => if record.run(folder.path()) { 0 } else { exit_partial }
     :report(folder, output) => print_report(folder.path(), output)
     :fold(folder) => exit_code_for(fold.run(folder.path()))
+    :limit(folder, limit) => {
+      store.open_to_edit(folder.path()).set_limit(limit)
+      0
+    }
   }
 }
 

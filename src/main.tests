@@ -378,6 +378,14 @@ test "a wrong command line exits with 2, and makes no store" with scenarios {
       "init t --zone America",
       "init t --zone BRT3",
       "init t --zone=",
+      "limit",
+      "limit s",
+      "limit s -1",
+      "limit s 1.5",
+      "limit s many",
+      "limit s 9223372036854775808",
+      "limit s 1 2",
+      "limit t many",
     )
     result = run_command(line)
     expect result.exit_code == 2 and result.stdout == "" and result.stderr != ""

@@ -54,6 +54,8 @@ pub fn record(lines: Str) {
   expect run_command("record s", input: lines) == CommandResult {}
 }
 
+pub fn set_limit(limit: Int) { expect run_command("limit s {limit}") == CommandResult {} }
+
 pub fn fold() { expect run_command("fold s") == CommandResult {} }
 
 // Starts a writer, and returns once it has written these lines and is waiting for more.

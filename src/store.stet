@@ -172,6 +172,13 @@ fn Store.admit_in_turn(self, keys: [Key], _turn: io.Lock) -> Labels {
   labels
 }
 
+// Sets how many labels each step may show. It takes its turn with the writers that give places.
+pub fn Store.set_limit(self, limit: Limit) { @set_limit_in_turn(limit, @folder.lock()) }
+
+fn Store.set_limit_in_turn(self, limit: Limit, _turn: io.Lock) {
+  save(@folder, labels_name, @load_labels().with_limit(limit))
+}
+
 fn load<T: Json + Owned>(folder: io.Folder, name: Str) -> T {
   contents = folder.read(name)
   body = checksums.unseal(name, contents.trim_end())

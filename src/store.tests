@@ -58,7 +58,7 @@ fn lose(names: [Str]) {
   for name in names { main_host().run_function(() => io.remove("s/{name}")) }
 }
 
-test "a store's settings can't be changed" {
+test "init can't change a store's settings" {
   with_store(() => {
     expect run_command("init s {each("--max-labels 3", "--bound 1s", "--zone UTC")}")
       == CommandResult {

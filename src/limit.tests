@@ -1,0 +1,150 @@
+// Checks the limit command.
+import server/scenarios { CommandResult, read_file, remove_file, run_command, write_file }
+import ./scenes { fold, record, report, set_clock, set_limit, with_store }
+
+with scenarios
+
+// Says whether the store has this limit, if its other settings are the usual ones.
+fn has_limit(limit: Int) -> Bool { run_command("init s --max-labels {limit}").exit_code == 0 }
+
+// Leaves a store with a limit of 1 that the version before `limit` made. On 2027-01-04, signup has
+// 5 for pix, and 2 that boleto sent to overflow.
+fn with_full_store(scene: fn()) {
+  files: List<(Text, Text)> = [
+    ("labels", `26718b28 {"limit":1,"by_step":{"signup":["pix"]}}`),
+    (
+      "ranges",
+      `05ece90b {"bounds":[10000,25000,50000,100000,250000,500000,1000000,2500000,5000000,`
+        + `10000000,30000000]}`,
+    ),
+    (
+      "total",
+      `e4374136 {"tally":{"amounts":[[{"step":"signup","label":{"named":"pix"},"measure":"count",`
+        + `"day":"2027-01-04"},"5"]]},"folded":[]}`,
+    ),
+    (
+      "writers/915c1f41-2dd8-4d39-a720-1fa59320b7ff.log",
+      `512cfd8a {"added":{"amounts":[[{"step":"signup","label":"overflow","measure":"count",`
+        + `"day":"2027-01-04"},"2"]]},"begun":{"amounts":[]},"ended":{"amounts":[]}}`,
+    ),
+  ]
+  with_store(() => {
+    set_clock("2027-01-07T12:00:00Z")
+    for (name, line) in files { write_file("s/{name}", "{line}\n") }
+    scene()
+  })
+}
+
+test "free places go to the labels that come next, and earlier figures stay in overflow" {
+  with_full_store(() => {
+    set_limit(9)
+    record("""
+      at 2027-01-05T15:00:00Z count signup ted 3
+      at 2027-01-05T15:00:00Z count signup boleto 4
+      at 2027-01-05T15:00:00Z count signup pix
+      at 2027-01-05T15:00:00Z count kyc pix 6
+
+      """)
+    set_limit(4)
+    expect run_command("limit s many").exit_code == 2
+    record("""
+      at 2027-01-06T15:00:00Z time signup cartão 180ms
+      at 2027-01-06T15:00:00Z count signup débito 8
+      at 2027-01-06T15:00:00Z count signup cartão 7
+      at 2027-01-06T15:00:00Z count kyc débito
+      at 2027-01-04T15:00:00Z count signup boleto 10
+
+      """)
+    expect has_limit(4)
+    expect run_command("report s --by day") == CommandResult {
+      stdout: """
+        PERIOD      STEP    LABEL       COUNT  UNDER WAY
+        2027-01-04  signup  (all)          17          0
+        2027-01-04  signup  boleto         10          0
+        2027-01-04  signup  pix             5          0
+        2027-01-04  signup  (overflow)      2          0
+        2027-01-05  kyc     (all)           6          0
+        2027-01-05  kyc     pix             6          0
+        2027-01-05  signup  (all)           8          0
+        2027-01-05  signup  boleto          4          0
+        2027-01-05  signup  pix             1          0
+        2027-01-05  signup  ted             3          0
+        2027-01-06  kyc     (all)           1          0
+        2027-01-06  kyc     débito          1          0
+        2027-01-06  signup  (all)          15          0
+        2027-01-06  signup  cartão          7          0
+        2027-01-06  signup  (overflow)      8          0
+
+        PERIOD      STEP    LABEL   TOOK            TIMES
+        2027-01-06  signup  (all)   100ms to 250ms      1
+        2027-01-06  signup  cartão  100ms to 250ms      1
+
+        """,
+    }
+  })
+}
+
+test "init compares its limit with the one that the store has now" {
+  with_store(() => {
+    limit = each(0, 7, Int.max_value())
+    set_limit(limit)
+    expect not has_limit(100) and has_limit(limit)
+    expect run_command("init s --max-labels {limit} {each("--bound 1s", "--zone UTC")}").exit_code
+      == 3
+  })
+}
+
+test "setting the limit that a store already has does no harm" {
+  with_full_store(() => {
+    before = (read_file("s/labels"), report())
+    set_limit(1)
+    expect (read_file("s/labels"), report()) == before
+  })
+}
+
+test "the limit can fall as far as the places of the fullest step, and no further" {
+  with_store(() => {
+    record("count kyc a\ncount kyc b\ncount signup a\ncount signup b\ncount login a\n")
+
+    // This takes a place, though it leaves no row.
+    record("begin signup c\nend signup c\n")
+    if each(false, true) { fold() }
+    before = (read_file("s/labels"), report())
+    expect run_command("limit s {each(0..=2)}") == CommandResult {
+      exit_code: 3,
+      stderr: "counters: the limit can't be below 3, since the step signup already has that many labels\n",
+    }
+
+    expect (read_file("s/labels"), report()) == before
+
+    set_limit(3)
+    expect report() == before.1
+  })
+}
+
+test "limit needs a store, and makes none" {
+  with_store(() => {
+    expect run_command("limit nowhere 5")
+      == CommandResult { exit_code: 3, stderr: "counters: \"nowhere\": no such file or folder\n" }
+
+    result = run_command("limit s/writers 5")
+    expect result.exit_code == 3 and result.stderr.contains("isn't a store")
+    expect read_file("nowhere/labels") is none and read_file("s/writers/labels") is none
+  })
+}
+
+test "limit doesn't make up the labels if they're lost or damaged" {
+  with_full_store(() => {
+    if each(true, false) { remove_file("s/labels") } else { write_file("s/labels", "oops") }
+    before = read_file("s/labels")
+    result = run_command("limit s 5")
+    expect result.exit_code == 3 and result.stderr.contains("s/labels")
+    expect read_file("s/labels") == before
+  })
+}
+
+test "the help shows limit" {
+  with_store(() => {
+    expect run_command("--help").stdout.contains("limit STORE N")
+  })
+}
