@@ -4,6 +4,7 @@ import system
 import ./calendar { Calendar }
 import ./events
 import ./labels { Labels }
+import ./operations { Operations }
 import ./recorder { RawBatch, Recorder }
 import ./store { Store }
 import ./writer_files { Batch, Writer }
@@ -13,6 +14,7 @@ type Session {
   labels: Labels,  // These may be out of date, but only by lacking the newest.
   writer: Writer,
   recorder: Recorder,
+  operations: Operations = Operations(),
   line_number: Int = 0,
   has_refused: Bool = false,
 }
@@ -109,7 +111,9 @@ fn Session.write(edit self, batch: RawBatch) {
     last Writer.append(_, written) returned _
       and @labels.is_grouping(batch.added, written.added)
       and @labels.is_grouping(batch.begun, written.begun)
-      and @labels.is_grouping(batch.ended, written.ended)
+      and last Operations.end(_, ends, _) returned grouped
+      and identical(ends, batch.ended)
+      and identical(written.ended, grouped)
   }
 
   // A label that arrived is sent to overflow only if its step is full.
@@ -127,13 +131,10 @@ fn Session.write(edit self, batch: RawBatch) {
     @labels = @store.admit_labels(batch.arrivals)
   }
 
-  // A label never changes its group, so an end lands in the same one as its begin did.
-  @writer.append(Batch {
-    added: @labels.regroup(batch.added),
-    begun: @labels.regroup(batch.begun),
-    ended: @labels.regroup(batch.ended),
-  })
-
+  begun = @labels.regroup(batch.begun)
+  @operations.begin(begun)
+  ended = @operations.end(batch.ended, @recorder)
+  @writer.append(Batch { added: @labels.regroup(batch.added), begun, ended })
   @writer.check_is_in(@store.writers)
 }
 

@@ -67,6 +67,8 @@ pub fn Recorder.new(take ranges: Ranges) -> Recorder {
   Recorder { ranges }
 }
 
+pub fn Recorder.open_count(self, key: Key) -> Int { @open.get(key) else 0 }
+
 pub fn Recorder.apply(edit self, event: Event) {
   // Only an end is ever refused, and only if it has no begin.
   claim fails

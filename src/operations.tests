@@ -1,0 +1,60 @@
+import server/scenarios { HostProcess }
+import ./scenes { feed, report, set_limit, start_writer, with_store }
+
+with scenarios
+
+// Leaves a writer with two operations for signup pix that began in overflow. That label has a place
+// now, and the writer has counted under it.
+fn with_operations_in_overflow(scene: fn(HostProcess)) {
+  with_store("--max-labels 1", () => {
+    writer = start_writer("count signup card\nbegin signup pix\nbegin signup pix\n")
+    set_limit(2)
+    feed(writer, "begin login pix\nend login pix\ncount signup pix 2\n")
+    expect report() == rows(named: 0, overflow: 2)
+    scene(writer)
+  })
+}
+
+// The report in that scene, if signup has this many under way for pix and in overflow.
+fn rows(named: Int = 0, overflow: Int = 0) -> List<Text> {
+  first: List<Text> = [
+    "signup (all) 3 {named + overflow}",
+    "signup card 1 0",
+    "signup pix 2 {named}",
+  ]
+  if overflow == 0 { first } else { first + ["signup (overflow) 0 {overflow}"] }
+}
+
+test "an operation that began in overflow ends there, though its label has a place by then" {
+  with_operations_in_overflow(writer => {
+    feed(writer, "end signup pix\n")
+    expect report() == rows(overflow: 1)
+    feed(writer, "end signup pix\n")
+    expect report() == rows() and writer.stderr() == ""
+  })
+}
+
+test "an end closes its writer's oldest operation, however the pipe cuts the lines" {
+  with_operations_in_overflow(writer => {
+    (verbs, named, overflow) = each(
+      ("begin end", 1, 1),
+      ("end begin", 1, 1),
+      ("begin end end", 1, 0),
+      ("begin begin end end end", 1, 0),
+      ("end end begin end", 0, 0),
+    )
+    lines = verbs.words().map(verb => "{verb} signup pix\n")
+    cut = each(0..=lines.size)
+    feed(writer, lines[..cut].join(""))
+    feed(writer, lines[cut..].join(""))
+    expect report() == rows(named, overflow) and writer.stderr() == ""
+  })
+}
+
+test "such an end doesn't close another writer's operation" {
+  with_operations_in_overflow(writer => {
+    _other = start_writer("begin signup pix\nbegin signup ted\n")
+    feed(writer, "end signup pix\nend signup pix\n")
+    expect report() == rows(named: 1, overflow: 1)
+  })
+}
