@@ -49,14 +49,15 @@ pub spec fn Labels.keeps_places_of(self, earlier: Labels) -> Bool {
   }
 }
 
-// Returns true if the key's label has no place yet, but could get one. Places are never given up,
-// so if this is false of an old copy of the labels, it's false of the latest too.
+// Returns true if the key's label has no place yet, but could get one.
 pub fn Labels.has_room_for(self, key: Key) -> Bool {
   claim result == (not @shows(key) and not @is_full(key.step))
 
   :named(name) = key.label else return false
   not @has(key.step, name) and (@by_step.get(key.step)?.size else 0) < @limit
 }
+
+pub fn Labels.has_room_for_any(self, keys: [Key]) -> Bool { keys.any(key => @has_room_for(key)) }
 
 // Gives the key's label a place, if there's room.
 fn Labels.admit(edit self, key: Key) {

@@ -1,6 +1,6 @@
 // Checks the limit command.
 import server/scenarios { CommandResult, read_file, remove_file, run_command, write_file }
-import ./scenes { fold, record, report, set_clock, set_limit, with_store }
+import ./scenes { feed, fold, record, report, set_clock, set_limit, start_writer, with_store }
 
 with scenarios
 
@@ -119,6 +119,74 @@ test "the limit can fall as far as the places of the fullest step, and no furthe
 
     set_limit(3)
     expect report() == before.1
+  })
+}
+
+test "a running writer follows a limit that's raised" {
+  with_store("--max-labels 0", () => {
+    writer = start_writer("count signup pix\ncount signup ted 2\n")
+    set_limit(1)
+    feed(writer, "count signup ted 4\ncount signup pix 8\n")
+    expect report() == ["signup (all) 15 0", "signup ted 4 0", "signup (overflow) 11 0"]
+
+    set_limit(2)
+    feed(writer, "count signup pix 16\n")
+    expect report()
+      == ["signup (all) 31 0", "signup pix 16 0", "signup ted 4 0", "signup (overflow) 11 0"]
+  })
+}
+
+test "it finds a new place that another writer has taken, though the step is full again" {
+  with_full_store(() => {
+    writer = start_writer("count signup ted 8\n")
+    set_limit(2)
+    record("count signup ted 16\n")
+    feed(writer, "count signup boleto 32\ncount signup ted 64\n")
+    expect report()
+      == ["signup (all) 127 0", "signup pix 5 0", "signup ted 80 0", "signup (overflow) 42 0"]
+  })
+}
+
+test "a running writer follows a limit that's lowered, and then put back" {
+  with_store("--max-labels 3", () => {
+    writer = start_writer("count signup pix\n")
+    set_limit(1)
+    feed(writer, "count signup ted 2\n")
+    expect report() == ["signup (all) 3 0", "signup pix 1 0", "signup (overflow) 2 0"]
+    expect has_limit(1)
+
+    set_limit(3)
+    feed(writer, "count signup ted 4\n")
+    expect report()
+      == ["signup (all) 7 0", "signup pix 1 0", "signup ted 4 0", "signup (overflow) 2 0"]
+  })
+}
+
+test "a writer reads the labels again only after a change, and only for a label with no place" {
+  with_full_store(() => {
+    writer = start_writer("")
+    syncs = Disk.sync_yielding.calls.size  // Each load of the labels syncs their folder.
+    feed(writer, "count signup ted\n")
+    expect Disk.sync_yielding.calls.size == syncs
+
+    set_limit(1)
+    after_limit = Disk.sync_yielding.calls.size
+    feed(writer, "count signup pix\n")
+    expect Disk.sync_yielding.calls.size == after_limit
+
+    for _ in 0..3 { feed(writer, "count signup ted\n") }
+    expect Disk.sync_yielding.calls.size == after_limit + 1
+  })
+}
+
+test "a writer doesn't guess at the limit once the labels are lost" {
+  with_full_store(() => {
+    writer = start_writer("")
+    remove_file("s/labels")
+    feed(writer, "count signup pix\n")
+    expect writer.stderr() == ""
+    feed(writer, "count signup ted\n")
+    expect writer.stderr() == "counters: \"s/labels\": no such file or folder\n"
   })
 }
 

@@ -9,7 +9,7 @@ fn with_operations_in_overflow(scene: fn(HostProcess)) {
   with_store("--max-labels 1", () => {
     writer = start_writer("count signup card\nbegin signup pix\nbegin signup pix\n")
     set_limit(2)
-    feed(writer, "begin login pix\nend login pix\ncount signup pix 2\n")
+    feed(writer, "count signup pix 2\n")
     expect report() == rows(named: 0, overflow: 2)
     scene(writer)
   })

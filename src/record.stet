@@ -7,11 +7,13 @@ import ./labels { Labels }
 import ./operations { Operations }
 import ./recorder { RawBatch, Recorder }
 import ./store { Store }
+import ./tally { Key }
 import ./writer_files { Batch, Writer }
 
 type Session {
   store: Store,
-  labels: Labels,  // These may be out of date, but only by lacking the newest.
+  labels: Labels,        // These may lack the newest places, and have an older limit.
+  labels_file: io.File,  // It was opened before they were loaded.
   writer: Writer,
   recorder: Recorder,
   operations: Operations = Operations(),
@@ -29,11 +31,12 @@ pub fn run(path: Path) -> Bool {
   claim never uses Store.load_total
 
   opened = store.open_to_edit(path)
+  labels_file = opened.open_labels()
   labels = opened.load_labels()
   recorder = Recorder(opened.load_ranges())
   store_zone = opened.zone_of(recorder.ranges)
   writer = Writer.start(opened.writers, opened.permissions())
-  var session = Session { store: opened, labels, writer, recorder }
+  var session = Session { store: opened, labels, labels_file, writer, recorder }
   var unfinished = List<u8>()
   while io.read_stdin_chunk() is some(chunk) {
     (lines, rest) = chunk.cut_last('\n')
@@ -126,16 +129,28 @@ fn Session.write(edit self, batch: RawBatch) {
   claim before Store.admit_labels(_, keys) { keys == batch.arrivals and Writer.append never called }
   claim identical(@labels, old @labels)
     or (last Store.admit_labels returned latest and identical(@labels, latest))
+    or (last Store.load_labels returned loaded and identical(@labels, loaded))
 
-  if batch.arrivals.any(key => @labels.has_room_for(key)) {
-    @labels = @store.admit_labels(batch.arrivals)
-  }
-
+  @find_places(batch.arrivals)
   begun = @labels.regroup(batch.begun)
   @operations.begin(begun)
   ended = @operations.end(batch.ended, @recorder)
   @writer.append(Batch { added: @labels.regroup(batch.added), begun, ended })
   @writer.check_is_in(@store.writers)
+}
+
+// Brings the labels up to date, as far as these keys need, and takes the places that are free.
+fn Session.find_places(edit self, keys: [Key]) {
+  if not keys.any(key => key.label is :named(name) and not @labels.has(key.step, name)) { return }
+
+  // The limit may have been raised. Finding that out takes no lock, so a label that's bound for
+  // overflow never makes its writer wait.
+  if not @labels.has_room_for_any(keys) and not @store.is_latest_labels(@labels_file) {
+    @labels_file = @store.open_labels()
+    @labels = @store.load_labels()
+  }
+
+  if @labels.has_room_for_any(keys) { @labels = @store.admit_labels(keys) }
 }
 
 fn Session.refuse(edit self, problem: events.Problem) {

@@ -129,6 +129,15 @@ pub fn Store.load_labels(self) -> Labels {
   labels
 }
 
+// Each save of the labels makes a new file, and none can have the identity of one that's still
+// open. So open this before loading them, and `is_latest_labels` can tell whether to load them
+// again.
+pub fn Store.open_labels(self) -> io.File { @folder.open(labels_name) }
+
+pub fn Store.is_latest_labels(self, file: io.File) -> Bool {
+  @folder.stat(labels_name) is some(latest) and latest.is_same_file(file.stat())
+}
+
 // Gives places to these keys' labels, in order, while there's room. Returns the latest labels.
 pub fn Store.admit_labels(self, keys: [Key]) -> Labels {
   claim before Store.admit_in_turn(_, passed, turn) {
@@ -166,7 +175,7 @@ fn Store.admit_in_turn(self, keys: [Key], _turn: io.Lock) -> Labels {
   }
 
   loaded = @load_labels()
-  if not keys.any(key => loaded.has_room_for(key)) { return loaded }
+  if not loaded.has_room_for_any(keys) { return loaded }
   labels = loaded.admitting(keys)
   save(@folder, labels_name, labels)
   labels
