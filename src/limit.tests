@@ -1,5 +1,8 @@
 // Checks the limit command.
-import server/scenarios { CommandResult, read_file, remove_file, run_command, write_file }
+import server/scenarios {
+  CommandResult, check_all_or_nothing, main_host, power_loss, read_file, remove_file, run_command,
+  set_disk_fault, write_file,
+}
 import ./scenes { feed, fold, record, report, set_clock, set_limit, start_writer, with_store }
 
 with scenarios
@@ -208,6 +211,96 @@ test "limit doesn't make up the labels if they're lost or damaged" {
     result = run_command("limit s 5")
     expect result.exit_code == 3 and result.stderr.contains("s/labels")
     expect read_file("s/labels") == before
+  })
+}
+
+test "a power cut keeps a limit that was set" {
+  with_full_store(() => {
+    set_limit(3)
+    limit = each(1, 3, 9)
+    set_limit(limit)
+    power_loss()
+    expect has_limit(limit)
+  })
+}
+
+test "whatever stops limit, it happens wholly or not at all, and lasts once it has succeeded" {
+  with_full_store(() => {
+    set_limit(3)
+    check_all_or_nothing("limit s {each(1, 9)}", reads: ["report s", "init s --max-labels 3"])
+  })
+}
+
+test "after a kill, a power cut or a bad disk, the store works, with the old limit or the new" {
+  with_full_store(() => {
+    writer = start_writer("")
+    result = simulate(() => run_command("limit s 2"))
+    lines = "count signup ted 8\ncount signup card 16\n"
+    if writer.exit_code() is none { feed(writer, lines) } else { record(lines) }
+    rows = report()
+    power_loss()
+    fold()
+    expect report() == rows
+    if has_limit(2) {
+      expect rows
+        == ["signup (all) 31 0", "signup pix 5 0", "signup ted 8 0", "signup (overflow) 18 0"]
+    } else {
+      expect result.exit_code != 0 and has_limit(1)
+      expect rows == ["signup (all) 31 0", "signup pix 5 0", "signup (overflow) 26 0"]
+    }
+  })
+}
+
+test "a limit that fails changes nothing, or says that it couldn't put the old one back" {
+  with_full_store(() => {
+    result = simulate(only: [:error], () => run_command("limit s 2"))
+    if result.exit_code == 0 {
+      expect result == CommandResult {} and has_limit(2)
+    } else if result.stderr.contains("may have the old limit or the new") {
+      expect result.exit_code == 3 and (has_limit(1) or has_limit(2))
+    } else {
+      expect result.exit_code == 3 and result.stderr != "" and has_limit(1)
+    }
+  })
+}
+
+test "the limit is in doubt only if the disk fails at the last sync, and goes on failing" {
+  with_full_store(() => {
+    // The syncs are of the folder as it's found, the new file, and the folder with that in it.
+    good_syncs = each(0..3)
+    main_host().edit_disk(disk => { disk.syncs_before_failure = good_syncs })
+    result = run_command("limit s 2")
+    main_host().edit_disk(disk => { disk.syncs_before_failure = none })
+    expect result.exit_code == 3 and result.stderr.starts_with("counters: \"s")
+    is_in_doubt = result.stderr.ends_with(". The store may have the old limit or the new\n")
+    expect is_in_doubt == (good_syncs == 2)
+    if not is_in_doubt { expect has_limit(1) }
+  })
+}
+
+test "if just the last sync fails, the old limit is put back for good" {
+  with_full_store(() => {
+    result = simulate(
+      replay: "error(Disk.sync_yielding, 3, failed(other))",
+      () => run_command("limit s 2"),
+    )
+    expect result == CommandResult {
+      exit_code: 3,
+      stderr: "counters: \"s/labels\": the system reported an error\n",
+    }
+
+    power_loss()
+    expect has_limit(1)
+  })
+}
+
+test "a full disk leaves the old limit" {
+  with_full_store(() => {
+    set_disk_fault(:full)
+    result = run_command("limit s 2")
+    set_disk_fault(:ok)
+    expect result.exit_code == 3 and result.stderr.contains("full")
+    expect not result.stderr.contains("may have") and has_limit(1)
   })
 }
 

@@ -54,6 +54,7 @@ claim never uses store.save except [
   store.Store.set_limit_in_turn,
 ]
 
+claim never uses store.Store.restore_labels except [store.Store.set_limit_in_turn]
 claim never uses store.Store.set_limit_in_turn except [store.Store.set_limit]
 claim never uses store.Store.admit_in_turn except [store.Store.admit_labels]
 claim never uses writer_files.Writer.append except [record.Session.write]

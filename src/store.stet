@@ -20,6 +20,7 @@ pub type Problem =
   | not_a_store(folder: Text)
   | other_settings(folder: Text)
   | unreadable(file: Text, reason: Text)
+  | limit_in_doubt(cause: io.Error)
 
 pub Problem is Shown {
   fn text(self) -> LogLine {
@@ -27,6 +28,7 @@ pub Problem is Shown {
       :not_a_store(folder) => "{folder} isn't a store. To make one, run `counters init`"
       :other_settings(folder) => "{folder} is already a store, with other settings"
       :unreadable(file, reason) => "can't read {file}: {reason}"
+      :limit_in_doubt(cause) => "{cause}. The store may have the old limit or the new"
     }
   }
 }
@@ -185,7 +187,19 @@ fn Store.admit_in_turn(self, keys: [Key], _turn: io.Lock) -> Labels {
 pub fn Store.set_limit(self, limit: Limit) { @set_limit_in_turn(limit, @folder.lock()) }
 
 fn Store.set_limit_in_turn(self, limit: Limit, _turn: io.Lock) {
-  save(@folder, labels_name, @load_labels().with_limit(limit))
+  loaded = @load_labels()
+  labels = loaded.with_limit(limit)
+  save(@folder, labels_name, labels) catch e {
+    // A save can fail at its last sync, when the new file already has the name.
+    @restore_labels(loaded) catch _ { fail Problem.limit_in_doubt(e) }
+    fail e
+  }
+}
+
+fn Store.restore_labels(self, earlier: Labels) {
+  if load<Labels>(@folder, labels_name).limit != earlier.limit {
+    save(@folder, labels_name, earlier)
+  }
 }
 
 fn load<T: Json + Owned>(folder: io.Folder, name: Str) -> T {
