@@ -69,31 +69,43 @@ type Move =
   | signal(Script, GroupSignal)
   | fold
   | next_day
+  | limit(SmallLimit)
 
+type SmallLimit = Int where 0 <= it <= 3
 type Moves = List<Move> where it.size <= 24
 
-// `seen` has each step's labels in order of arrival. The first two have places.
+// A line stays in the row that it went to when it arrived.
+data Arrival { subject: Subject, row: Text }
+
+fn Arrival.is_in(self, step: StepName, row: Str) -> Bool {
+  @subject.step == step and (row == "(all)" or @row == row)
+}
+
 data Model {
-  seen: List<(StepName, LabelName)> = [],
-  counts: List<(Subject, Int, Int?)> = [],
-  timings: List<(Subject, Bool, Int?)> = [],
-  open: List<Subject> = [],
+  limit: Int = 2,
+  places: List<(StepName, LabelName)> = [],
+  counts: List<(Arrival, Int, Int?)> = [],
+  timings: List<(Arrival, Bool, Int?)> = [],
+  open: List<Arrival> = [],
   today: Int = first_today,
 }
 
 // What `with_older_store` has.
 fn Model.of_older_store() -> Model {
-  pix = Subject { script: :first, step: :signup, label: :pix }
-  Model { seen: [(:signup, :pix)], counts: [(pix, 7, none)], timings: [(pix, false, none)] }
+  pix = Arrival { subject: Subject { script: :first, step: :signup, label: :pix }, row: "pix" }
+  Model { places: [(:signup, :pix)], counts: [(pix, 7, none)], timings: [(pix, false, none)] }
 }
 
-fn Model.row_of(self, subject: Subject) -> Text {
-  arrivals = @seen.filter(pair => pair.0 == subject.step).map(pair => pair.1)
-  if arrivals.first_items(2).has(subject.label) { subject.label.name } else { "(overflow)" }
+fn Model.places_in(self, step: StepName) -> Int { @places.count(place => place.0 == step) }
+
+fn Model.arrive(edit self, subject: Subject) -> Arrival {
+  place = (subject.step, subject.label)
+  if @places_in(subject.step) < @limit { @places.push_unique(place) }
+  Arrival { subject, row: if @places.has(place) { subject.label.name } else { "(overflow)" } }
 }
 
-fn Model.is_in(self, subject: Subject, step: StepName, row: Str) -> Bool {
-  subject.step == step and (row == "(all)" or @row_of(subject) == row)
+fn Model.allows_limit(self, limit: Int) -> Bool {
+  StepName.all.all(step => @places_in(step) <= limit)
 }
 
 fn Model.rows(self, question: Question = Question {}) -> List<Text> {
@@ -103,14 +115,13 @@ fn Model.rows(self, question: Question = Question {}) -> List<Text> {
     for step in StepName.all {
       for row in ["(all)", "boleto", "card", "pix", "(overflow)"] {
         counted = @counts.filter(
-          entry => @is_in(entry.0, step, row) and question.period_of(entry.2) == period
+          entry => entry.0.is_in(step, row) and question.period_of(entry.2) == period
         )
         timed = @timings.filter(
-          entry => @is_in(entry.0, step, row) and question.period_of(entry.2) == period
+          entry => entry.0.is_in(step, row) and question.period_of(entry.2) == period
         )
-        open = @open.count(
-          subject => @is_in(subject, step, row) and question.period_of(@today) == period
-        )
+        open =
+          @open.count(arrival => arrival.is_in(step, row) and question.period_of(@today) == period)
         if counted.size + timed.size + open == 0 { continue }
 
         counts.push("{period}{step.name} {row} {counted.sum(entry => entry.1)} {open}")
@@ -132,17 +143,16 @@ fn join_tables(counts: List<Text>, timings: List<Text>, question: Question) -> L
 
 fn Model.follow(edit self, move: Move) {
   if move is :count(_, _, some(at)) | :time(_, _, some(at)) and at.day > @today + 1 { return }
-  if move is :count(subject, _, _) | :time(subject, _, _) | :begin(subject) {
-    @seen.push_unique((subject.step, subject.label))
-  }
-
   match move {
-    :count(subject, amount, at) => @counts.push((subject, amount, at?.day else @today))
-    :time(subject, is_slow, at) => @timings.push((subject, is_slow, at?.day else @today))
+    :count(subject, amount, at) => @counts.push((@arrive(subject), amount, at?.day else @today))
+    :time(subject, is_slow, at) => @timings.push((@arrive(subject), is_slow, at?.day else @today))
     :next_day => @today += 1
-    :begin(subject) => @open.push(subject)
-    :end(subject) => if @open.find(subject) is some(at) { @open.remove(at) }
-    :finish(script) | :kill(script) => @open.retain(subject => subject.script != script)
+    :limit(limit) => if @allows_limit(limit) { @limit = limit }
+    :begin(subject) => @open.push(@arrive(subject))
+    :end(subject) => if @open.find_where(arrival => arrival.subject == subject) is some(oldest) {
+      @open.remove(oldest)
+    }
+    :finish(script) | :kill(script) => @open.retain(arrival => arrival.subject.script != script)
     :long_name(_, _, _) | :signal(_, _) | :fold => {}
   }
 }
@@ -163,11 +173,11 @@ fn line_of(move: Move) -> (Script, Text)? {
       names = if is_step { "{long} {subject.label.name}" } else { "{subject.step.name} {long}" }
       (subject.script, "{verb.name} {names} {if verb is :time { "1s" } else { "" }}\n")
     }
-    :finish(_) | :kill(_) | :signal(_, _) | :fold | :next_day => none
+    :finish(_) | :kill(_) | :signal(_, _) | :fold | :next_day | :limit(_) => none
   }
 }
 
-fn play(edit writers: [HostProcess], move: Move) {
+fn play(edit writers: [HostProcess], move: Move, model: Model) {
   if line_of(move) is some((script, line)) { feed(writers[Int(script)], line) }
   match move {
     :count(_, _, _) | :time(_, _, _) | :begin(_) | :end(_) | :long_name(_, _, _) => {}
@@ -176,6 +186,10 @@ fn play(edit writers: [HostProcess], move: Move) {
     :signal(script, kind) => writers[Int(script)].signal(kind)
     :fold => scenes.fold()
     :next_day => move_clock(24h)
+    :limit(limit) => {
+      expect run_command("limit s {limit}").exit_code
+        == if model.allows_limit(limit) { 0 } else { 3 }
+    }
   }
 
   if move is :finish(script) | :kill(script) { writers[Int(script)] = start_writer("") }
@@ -251,7 +265,7 @@ fn check_moves(take model: Model, moves: Moves, question: Question) {
   set_clock_to_first_day()
   var writers = [start_writer(""), start_writer("")]
   for move in moves {
-    play(edit writers, move)
+    play(edit writers, move, model)
     model.follow(move)
     model.check_report(Question {})
     model.check_report(question)
@@ -270,6 +284,33 @@ test "every report agrees with a plain list of events" (
   } else {
     with_store("--max-labels 2 --bound 1s", () => check_moves(Model {}, moves, question))
   }
+}
+
+// Few of those scenes fill a step and then raise its limit, so these have just one step, and start
+// with every label in overflow.
+type Turn =
+  | count(Script, LabelName)
+  | begin(Script, LabelName)
+  | end(Script, LabelName)
+  | limit(SmallLimit)
+
+type Turns = List<Turn> where it.size <= 16
+
+fn Turn.as_move(self) -> Move {
+  match self {
+    :count(script, label) => :count(Subject { script, step: :signup, label }, 1, none)
+    :begin(script, label) => :begin(Subject { script, step: :signup, label })
+    :end(script, label) => :end(Subject { script, step: :signup, label })
+    :limit(limit) => :limit(limit)
+  }
+}
+
+test "they agree too while the limit of a busy step changes" (turns: Turns) with scenarios {
+  var opening: List<Turn> = [:limit(0)]
+  for label in LabelName.all { opening.push(:begin(:first, label)) }
+  opening.push(:limit(1))
+  moves = (opening + turns).map(turn => turn.as_move())
+  with_store("--max-labels 2 --bound 1s", () => check_moves(Model {}, moves, Question {}))
 }
 
 test "a line adds little to its writer's file, whatever came before it" (moves: Moves)
