@@ -1,9 +1,15 @@
 // Checks the limit command.
+import io
+import sim
+import tasks
 import server/scenarios {
-  CommandResult, check_all_or_nothing, main_host, power_loss, read_file, remove_file, run_command,
-  set_disk_fault, write_file,
+  CommandResult, check_all_or_nothing, check_concurrent, main_host, power_loss, read_file,
+  remove_file, run_command, set_disk_fault, wait, write_file,
 }
-import ./scenes { feed, fold, record, report, set_clock, set_limit, start_writer, with_store }
+import ./scenes {
+  feed, fold, max_file_operations, record, report, set_clock, set_limit, signups, start_writer,
+  with_store,
+}
 
 with scenarios
 
@@ -301,6 +307,78 @@ test "a full disk leaves the old limit" {
     set_disk_fault(:ok)
     expect result.exit_code == 3 and result.stderr.contains("full")
     expect not result.stderr.contains("may have") and has_limit(1)
+  })
+}
+
+test "limit takes turns with init, another limit and a writer that needs a place" {
+  with_full_store(() => {
+    set_limit(2)
+    limit = each("limit s 1", "limit s 3")
+    (other, input) = each(
+      ("record s", "count signup ted 8\ncount signup card 16\n"),
+      ("limit s 4", ""),
+      ("init s --max-labels 2", ""),
+    )
+    reads: List<Text> = ["report s"] + List.filled_by(4, i => "init s --max-labels {i + 1}")
+    if each(true, false) {
+      check_concurrent(limit, other, reads: reads, second_input: input)
+    } else {
+      check_concurrent(other, limit, reads: reads, first_input: input)
+    }
+  })
+}
+
+test "a writer follows a limit that's raised between any two steps of its start" {
+  with_full_store(() => {
+    operation = each(1..=max_file_operations)
+    (writer, other) =
+      sim.pause_at_file_operation(operation, 1m, () => start_writer(""), _ => set_limit(2))
+    if other is none { set_limit(2) }
+    feed(writer, "count signup ted 8\n")
+    expect report().has("signup ted 8 0")
+    if operation == max_file_operations { expect other is none }
+  })
+}
+
+test "or between any two steps of its loading the labels again" {
+  with_full_store(() => {
+    writer = start_writer("")
+    set_limit(1)
+    operation = each(1..=max_file_operations)
+    (_, other) = sim.pause_at_file_operation(
+      operation,
+      1m,
+      () => feed(writer, "count signup ted 8\n"),
+      _ => set_limit(2),
+    )
+    if other is none { set_limit(2) }
+    feed(writer, "count signup ted 16\n")
+    expect report().any(row => row == "signup ted 16 0" or row == "signup ted 24 0")
+    if operation == max_file_operations { expect other is none }
+  })
+}
+
+// Keeps the store's turn for a minute, as a limit that's suspended would.
+fn hold_turn() {
+  main_host().run_function(() => {
+    _turn = io.lock("s/")
+    _ = tasks.sleep(1m)
+  })
+}
+
+test "a writer waits for its turn only if there's a place to take" {
+  with_full_store(() => {
+    writer = start_writer("")
+    limit = each(1, 2)
+    set_limit(limit)
+    _ = tasks.all(hold_turn, () => {
+      wait(1s)
+      feed(writer, "count signup ted 8\n")
+      expect signups() == if limit == 1 { 15 } else { 7 }
+    })
+
+    wait(1s)
+    expect signups() == 15
   })
 }
 

@@ -4,7 +4,7 @@ import io
 import sim
 import server/scenarios { CommandResult, main_host, run_command }
 import ./main
-import ./scenes { fold, max_file_operations, record, signups, writers_files }
+import ./scenes { fold, max_file_operations, record, set_limit, signups, writers_files }
 
 with scenarios
 
@@ -60,6 +60,7 @@ test "whatever the later umasks, every file of a store has the permissions that 
   of_init: OwnersUmask,
   of_writer: Umask,
   of_fold: Umask,
+  of_limit: Umask,
 ) {
   with_store_made_under(of_init, () => {
     set_umask(of_writer)
@@ -68,6 +69,8 @@ test "whatever the later umasks, every file of a store has the permissions that 
     fold()
     set_umask(of_writer)
     record("count signup card 2\n")
+    set_umask(of_limit)
+    set_limit(5)
 
     expect store_files().map(mode_of) == List.filled(4, 0o666 & ~of_init)
     expect signups() == 3

@@ -36,6 +36,9 @@ grep -Eq "^$longest +$longest +1 +0\$" before
 grep -Eq '^huge +pix +27670116110564327421 +0$' before
 [ "$(awk '$2 == "(all)" && NF > 4 { times += $NF } END { print times }' before)" = 500000 ]
 
+"$PROGRAM" limit store 99 2> error && exit 1
+grep -q "can't be below 100" error
+"$PROGRAM" limit store $largest
 "$PROGRAM" fold store
 [ -z "$(ls -A store/writers)" ]
 "$PROGRAM" report store | cmp before -

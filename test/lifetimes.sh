@@ -51,6 +51,21 @@ script='' writer=''
 [ "$(signups)" = '2 0' ]
 [ -z "$(ls -A store/writers)" ]
 
+# A running writer follows a new limit, even after several, whose files might reuse an inode.
+"$PROGRAM" limit store 1
+"$PROGRAM" record store < pipe &
+writer=$!
+exec 3> pipe
+printf 'count signup ted\nbegin signup ted\n' >&3
+expect_soon '3 1'
+for limit in 5 1 4 2; do "$PROGRAM" limit store $limit; done
+printf 'count signup ted 4\nend signup ted\n' >&3
+expect_soon '7 0'
+"$PROGRAM" report store | grep -Eq '^signup +ted +4 +0$'
+exec 3>&-
+wait "$writer"
+writer=''
+
 # A script outlives a writer that can't record, even if it writes more than a pipe holds.
 { yes 'count signup pix' | head -n 100000 && touch survived; } | "$PROGRAM" record typo 2> error \
   && exit 1

@@ -23,6 +23,7 @@ for pair in 002:664 007:660 027:640 077:600; do
     echo 'count signup pix 2' | under $script_umask record "$store"
     under $script_umask fold "$store"
     echo 'count signup card' | under $script_umask record "$store"
+    under $script_umask limit "$store" 5
     expect_files "$store" "${pair#*:}" "$(stat -c %g "$store")"
     "$PROGRAM" report "$store" | grep -Eq '^signup +\(all\) +3 +0$'
   done
