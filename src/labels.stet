@@ -28,6 +28,11 @@ pub fn Labels.has(self, step: Str, name: Str) -> Bool {
 
 // Fails if a step already has more places. Taking one away would make its label's figures fall.
 pub fn Labels.with_limit(self, limit: Limit) -> Labels {
+  claim succeeds == every _, names in @by_step { names.size <= limit }
+  claim if succeeds {
+    result.limit == limit and identical(result.by_step, @by_step)
+  }
+
   if @by_step.keys().max_by(step => @by_step[step].size) is some(fullest) {
     places = @by_step[fullest].size
     if places > limit { fail LimitTooLow { step: fullest, places } }

@@ -119,6 +119,15 @@ fn Session.write(edit self, batch: RawBatch) {
       and identical(written.ended, grouped)
   }
 
+  // The ends are matched with all the begins that have been written, including this batch's.
+  claim before Operations.end(_, _, recorder) {
+    identical(recorder, old @recorder) and Operations.begin.calls.size == 1
+  }
+
+  claim before Writer.append(_, written) {
+    last Operations.begin(_, begun) returned _ and identical(begun, written.begun)
+  }
+
   // A label that arrived is sent to overflow only if its step is full.
   claim if succeeds {
     every key in batch.arrivals { @labels.shows(key) or @labels.is_full(key.step) }
@@ -129,7 +138,15 @@ fn Session.write(edit self, batch: RawBatch) {
   claim before Store.admit_labels(_, keys) { keys == batch.arrivals and Writer.append never called }
   claim identical(@labels, old @labels)
     or (last Store.admit_labels returned latest and identical(@labels, latest))
-    or (last Store.load_labels returned loaded and identical(@labels, loaded))
+    or any Store.load_labels returned loaded { identical(@labels, loaded) }
+
+  // Old labels never send a line to overflow, unless they've just been found to be the latest.
+  claim if succeeds {
+    (every key in batch.arrivals { (old @labels).shows(key) })
+      or (last Store.is_latest_labels returned true and identical(@labels, old @labels))
+      or (last Store.load_labels returned loaded and identical(@labels, loaded))
+      or (last Store.admit_labels returned latest and identical(@labels, latest))
+  }
 
   @find_places(batch.arrivals)
   begun = @labels.regroup(batch.begun)
@@ -141,10 +158,12 @@ fn Session.write(edit self, batch: RawBatch) {
 
 // Brings the labels up to date, as far as these keys need, and takes the places that are free.
 fn Session.find_places(edit self, keys: [Key]) {
+  claim before Store.open_labels(_) { Store.load_labels never called }
+
   if not keys.any(key => key.label is :named(name) and not @labels.has(key.step, name)) { return }
 
-  // The limit may have been raised. Finding that out takes no lock, so a label that's bound for
-  // overflow never makes its writer wait.
+  // The limit may have been raised. Finding that out takes no lock, so a step that's still full
+  // doesn't make its writer wait.
   if not @labels.has_room_for_any(keys) and not @store.is_latest_labels(@labels_file) {
     @labels_file = @store.open_labels()
     @labels = @store.load_labels()

@@ -184,9 +184,35 @@ fn Store.admit_in_turn(self, keys: [Key], _turn: io.Lock) -> Labels {
 }
 
 // Sets how many labels each step may show. It takes its turn with the writers that give places.
-pub fn Store.set_limit(self, limit: Limit) { @set_limit_in_turn(limit, @folder.lock()) }
+pub fn Store.set_limit(self, limit: Limit) {
+  claim before Store.set_limit_in_turn(_, passed, turn) {
+    passed == limit and any io.Folder.lock(folder, _, is_shared) returned lock {
+      identical(lock, turn) and identical(folder, @folder) and not is_shared
+    }
+  }
+
+  claim if succeeds { Store.set_limit_in_turn returned _ }
+
+  @set_limit_in_turn(limit, @folder.lock())
+}
 
 fn Store.set_limit_in_turn(self, limit: Limit, _turn: io.Lock) {
+  // No label gains or loses a place, no step is left over its limit, and no other file is saved.
+  claim before save<Labels>(_, name, saved) {
+    name == "labels"
+      and last Store.load_labels returned loaded
+      and identical(saved.by_step, loaded.by_step)
+      and (saved.limit == limit or saved.limit == loaded.limit)
+      and every _, names in loaded.by_step { names.size <= saved.limit }
+  }
+
+  claim save<Labels>.calls.size == save.calls.size
+
+  // Success means that the new limit is on the disk.
+  claim if succeeds {
+    last save<Labels>(_, _, saved) returned _ and saved.limit == limit
+  }
+
   loaded = @load_labels()
   labels = loaded.with_limit(limit)
   save(@folder, labels_name, labels) catch e {
