@@ -57,7 +57,7 @@
 - If the disk fails after `limit` has put the new limit in place, it puts the old one back. If that
   fails too, it says that the store may have either.
 - An older copy's writer never undoes a new limit, or goes over it. If it's running when the limit
-  is raised, it may go on using `(overflow)`, and show too many operations under way until it ends.
+  is raised, it may go on using `(overflow)`, and miscount its operations under way until it ends.
 - A writer's lines give the same report however the pipe cuts them.
 - N is from 0 to 2^63 - 1. A duration is rounded down to a microsecond.
 - A writer that can't record says so at once, and stops being alive. It reads and drops the rest of
