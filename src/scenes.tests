@@ -72,6 +72,15 @@ pub fn feed(writer: HostProcess, lines: Str) {
 
 pub fn writers_files() -> List<Text> { main_host().run_function(() => io.list_names("s/writers")) }
 
+pub fn move(from: Path, to: Path) { main_host().run_function(() => io.rename(from, to)) }
+
+// Returns the name of everything in the folder s, and each file's text.
+pub fn store_contents() -> List<(Text, Text?)> {
+  main_host().run_function(() => io.walk("s", _ => true)).map(entry => {
+    (entry.name, if entry.stat.kind is :file { read_file("s/{entry.name}") } else { none })
+  })
+}
+
 // Replaces the text of the only writer's file, and returns its path.
 pub fn rewrite_file(change: fn(Str) -> Text) -> Text {
   [name] = writers_files() else panic("expected one file")

@@ -3,7 +3,7 @@ import server/scenarios {
   CommandResult, check_concurrent, main_host, read_file, remove_file, run_command,
 }
 import ./main
-import ./scenes { fold, record, signups, with_store }
+import ./scenes { fold, move, record, signups, store_contents, with_store }
 
 with scenarios
 
@@ -56,6 +56,26 @@ test "whatever a store with figures has lost, init makes up none of its files" {
 
 fn lose(names: [Str]) {
   for name in names { main_host().run_function(() => io.remove("s/{name}")) }
+}
+
+const lost_writers = CommandResult {
+  exit_code: 3,
+  stderr: "counters: \"s/writers\" is missing, and unfolded figures may have gone with it. Put it "
+    + "back, or make an empty folder there to go on without them\n",
+}
+
+test "init doesn't hide that the writers' folder has gone" {
+  with_store(() => {
+    record("count signup pix 5\n")
+    move("s/writers", "aside")
+    before = store_contents()
+    expect run_command("init s") == lost_writers
+    expect run_command("report s") == lost_writers
+    expect store_contents() == before
+
+    move("aside", "s/writers")
+    expect signups() == 5
+  })
 }
 
 test "init can't change a store's settings" {
