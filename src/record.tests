@@ -228,7 +228,13 @@ test "a writer whose file has been removed says so at its next line" {
   })
 }
 
-type Upset = file_removed | file_renamed | file_replaced | store_made_again | store_moved_and_back
+type Upset =
+  | file_removed
+  | file_renamed
+  | file_replaced
+  | folder_replaced
+  | store_made_again
+  | store_moved_and_back
 
 fn Upset.happen(self, name: Str) {
   file: Path = "s/writers/{name}"
@@ -236,6 +242,10 @@ fn Upset.happen(self, name: Str) {
     :file_removed => io.remove(file)
     :file_renamed => io.rename(file, "s/writers/aside")
     :file_replaced => io.save(file, io.read(file))
+    :folder_replaced => {
+      io.rename("s/writers", "aside")
+      io.make_folders("s/writers")
+    }
     :store_made_again => io.remove_tree("s")
     :store_moved_and_back => {
       io.rename("s", "t")

@@ -50,6 +50,19 @@ pub fn create(path: Path, max_labels: Limit, ranges: Ranges) {
     io.Folder.exists(_, "labels") returned false and io.Folder.exists(_, "ranges") returned false
   }
 
+  // It makes the writers' folder only where no label has a place and no figure has been folded.
+  claim before io.Folder.make_folders(_, _, _, _) {
+    io.Folder.exists(_, "labels") returned false or any load<Labels>(_, name) returned labels {
+      name == "labels" and every step: Text, label: Text { not labels.has(step, label) }
+    }
+  }
+
+  claim before io.Folder.make_folders(_, _, _, _) {
+    io.Folder.exists(_, "total") returned false or any load<Total>(_, name) returned total {
+      name == "total" and total.tally.amounts.is_empty()
+    }
+  }
+
   folder = io.Folder.open_or_create(path)
   _lock = folder.lock()
 

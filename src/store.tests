@@ -1,9 +1,12 @@
 import io
+import sim
 import server/scenarios {
-  CommandResult, check_concurrent, main_host, read_file, remove_file, run_command,
+  CommandResult, check_concurrent, main_host, read_file, remove_file, run_command, write_file,
 }
 import ./main
-import ./scenes { fold, move, record, signups, store_contents, with_store }
+import ./scenes {
+  feed, fold, max_file_operations, move, record, signups, start_writer, store_contents, with_store,
+}
 
 with scenarios
 
@@ -71,6 +74,120 @@ test "init doesn't hide that the writers' folder has gone" {
     before = store_contents()
     expect run_command("init s") == lost_writers
     expect run_command("report s") == lost_writers
+    expect store_contents() == before
+
+    move("aside", "s/writers")
+    expect signups() == 5
+  })
+}
+
+test "without that folder, every command refuses a store that shows use, and changes nothing" {
+  (limit, is_folded) = (each(0, 1), each(false, true))
+  line = each("", "count signup pix 5", "count signup pix 0", "time signup pix 1s", "begin a b")
+  has_place = limit > 0 and line != ""
+  has_folded_figure = is_folded and line.contains("signup")
+  with_store("--max-labels {limit}", () => {
+    record("{line}\n")
+    if is_folded { fold() }
+    shown = run_command("report s")
+    move("s/writers", "aside")
+    if has_place or has_folded_figure {
+      before = store_contents()
+      for command in [
+        "init s --max-labels {limit}",
+        "init s",
+        "report s",
+        "report s --by day",
+        "record s",
+        "fold s",
+        "limit s 9",
+      ] {
+        expect run_command(command, input: "count login card\n") == lost_writers
+        expect store_contents() == before
+      }
+
+      is_put_back = each(false, true)
+      if is_put_back { move("aside", "s/writers") } else { make_writers() }
+      if is_put_back or is_folded { expect run_command("report s") == shown }
+    } else {
+      expect run_command("report s").stderr.contains("isn't a store")
+    }
+
+    expect run_command("init s --max-labels {limit}") == CommandResult {}
+    so_far = signups()
+    record("count signup pix 2\n")
+    fold()
+    expect signups() == so_far + 2
+  })
+}
+
+fn make_writers() { main_host().run_function(() => io.make_folders("s/writers")) }
+
+test "one sign of use is enough, whatever has become of the other" {
+  with_store(() => {
+    record("count signup pix\n")
+    fold()
+    lose(["writers"])
+    path = each("s/labels", "s/total")
+    if each(false, true) { remove_file(path) } else { write_file(path, "oops") }
+    before = store_contents()
+    expect run_command(each("init s", "report s")) == lost_writers
+    expect store_contents() == before
+  })
+}
+
+test "init makes no new folder, at whichever of its steps the old one goes" {
+  with_store(() => {
+    record("count signup pix 5\n")
+    operation = each(1..=max_file_operations)
+    (_, moved) = sim.pause_at_file_operation(
+      operation,
+      1m,
+      () => run_command("init s"),
+      _ => move("s/writers", "aside"),
+    )
+    if moved is not none { expect run_command("report s") == lost_writers }
+    if operation == max_file_operations { expect moved is none }
+  })
+}
+
+test "nor does it if a bad disk keeps it from seeing the signs of use" {
+  limit = each(0, 1)
+  with_store("--max-labels {limit}", () => {
+    record("count signup pix 5\n")
+    if limit == 0 { fold() }
+    move("s/writers", "aside")
+    expect simulate(() => run_command("init s --max-labels {limit}")).exit_code != 0
+    expect run_command("report s") == lost_writers
+  })
+}
+
+test "a store that's finished and used as a report starts isn't said to have lost anything" {
+  with_store(() => {
+    lose(["writers"])
+    operation = each(1..=max_file_operations)
+    (result, other) = sim.pause_at_file_operation(
+      operation,
+      1m,
+      () => run_command("report s"),
+      _ => {
+        expect run_command("init s") == CommandResult {}
+        record("count signup pix\n")
+      },
+    )
+    expect result.exit_code == 0 or result.stderr.contains("isn't a store")
+    if operation == max_file_operations { expect other is none }
+  })
+}
+
+test "a running writer changes nothing once that folder has gone, and exits with 3" {
+  with_store(() => {
+    writer = start_writer("count signup pix 5\n")
+    move("s/writers", "aside")
+    before = store_contents()
+    feed(writer, "count signup {each("pix", "card")} 2\n")
+    writer.close_input()
+    expect writer.wait_for_exit(1s) == 3 and writer.stderr() == lost_writers.stderr
     expect store_contents() == before
 
     move("aside", "s/writers")
