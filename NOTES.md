@@ -24,6 +24,7 @@
 11. Once `limit` has succeeded, the store has that limit until it's set again, even after a power
     cut.
 12. A `limit` that's killed leaves the old limit or the new one, and a store that works.
+13. No `init` hides the loss of `writers/` from a store that shows use.
 
 ## Other rules
 - A line counts once its writer has written it, which it does as soon as the line arrives. Lines
@@ -62,8 +63,9 @@
 - N is from 0 to 2^63 - 1. A duration is rounded down to a microsecond.
 - A writer that can't record says so at once, and stops being alive. It reads and drops the rest of
   its input, so that its script isn't killed by SIGPIPE. So does one whose command line is wrong.
-- A writer can't record once its file has been removed or replaced. It finds that out at its next
-  line. Nor can it once `labels` is lost or damaged, if a line's label has no place.
+- A writer can't record once its file or `writers/` has been removed, moved or replaced. It finds
+  that out at its next line. Nor can it once `labels` is lost or damaged, if a line's label has no
+  place.
 - A writer is alive while its input is open, so a script's background child that inherits the pipe
   keeps it alive, and a killed script's operations under way. A suspended writer is alive too.
 - Anyone may start a fold, and nothing folds by itself. Folds wait for one another.
@@ -94,5 +96,8 @@
   removes anything, so even a fold that's killed or fails can't drop the line silently.
 - A dead writer's last line is damaged if it has no newline, even if a kill or a full disk cut it.
 - If `total` is missing or damaged, `report`, `fold` and `init` fail, and never start it from zero.
-  Nor does `init` replace lost `labels` or `ranges`. It does make a lost `writers/` again, since a
-  backup may leave out an empty folder. That follows the umask of the `init` that makes it.
+  Nor does `init` replace lost `labels` or `ranges`, unless it takes the store for unfinished.
+- A store shows use if a label has a place, or the total has a figure, even a count of 0. Without
+  `writers/`, either sign is enough. If there's neither, and `labels` or `total` can't be read,
+  every command fails and names that file.
+- What `init` adds to an unfinished store follows the umask and the user of that `init`.

@@ -26,6 +26,8 @@ pub fn Labels.has(self, step: Str, name: Str) -> Bool {
   @by_step.get(step) is some(names) and names.has(name)
 }
 
+pub fn Labels.has_places(self) -> Bool { @by_step.any((_, names) => not names.is_empty()) }
+
 // Fails if a step already has more places. Taking one away would make its label's figures fall.
 pub fn Labels.with_limit(self, limit: Limit) -> Labels {
   claim succeeds == every _, names in @by_step { names.size <= limit }

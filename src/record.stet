@@ -148,6 +148,7 @@ fn Session.write(edit self, batch: RawBatch) {
       or (last Store.admit_labels returned latest and identical(@labels, latest))
   }
 
+  @store.check_writers()
   @find_places(batch.arrivals)
   begun = @labels.regroup(batch.begun)
   @operations.begin(begun)

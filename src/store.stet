@@ -18,6 +18,7 @@ const writers_name = "writers"
 
 pub type Problem =
   | not_a_store(folder: Text)
+  | lost_writers(folder: Text)
   | other_settings(folder: Text)
   | unreadable(file: Text, reason: Text)
   | limit_in_doubt(cause: io.Error)
@@ -26,6 +27,10 @@ pub Problem is Shown {
   fn text(self) -> LogLine {
     match self {
       :not_a_store(folder) => "{folder} isn't a store. To make one, run `counters init`"
+      :lost_writers(folder) => {
+        advice: LogLine = "Put it back, or make an empty folder there to go on without them"
+        "{folder} is missing, and unfolded figures may have gone with it. {advice}"
+      }
       :other_settings(folder) => "{folder} is already a store, with other settings"
       :unreadable(file, reason) => "can't read {file}: {reason}"
       :limit_in_doubt(cause) => "{cause}. The store may have the old limit or the new"
@@ -36,7 +41,7 @@ pub Problem is Shown {
 // The bits of a file's mode that say who may read, write and run it.
 pub type Permissions = Int where 0 <= it <= 0o777
 
-pub type Store { folder: io.Folder, pub readonly writers: io.Folder }
+pub type Store { folder: io.Folder, pub readonly writers: io.Folder, writers_stat: io.Stat }
 
 // Makes a store, or finishes one whose making was interrupted. It leaves a whole one as it is.
 pub fn create(path: Path, max_labels: Limit, ranges: Ranges) {
@@ -66,13 +71,14 @@ pub fn create(path: Path, max_labels: Limit, ranges: Ranges) {
   folder = io.Folder.open_or_create(path)
   _lock = folder.lock()
 
-  // The total comes first, and the writers' folder last. Once that folder is there, or the total
-  // has figures, a missing file has been lost, and an empty one in its place would hide that.
+  // The total comes first, and the writers' folder last. Once that folder is there, a missing file
+  // has been lost, and an empty one in its place would hide that.
+  is_finished = has_writers(folder)
   is_new = [total_name, labels_name, ranges_name, writers_name].all(name => not folder.exists(name))
   if is_new { save(folder, total_name, Total()) }
 
-  total = load<Total>(folder, total_name)
-  if total.tally.amounts.is_empty() and not folder.exists(writers_name) {
+  _ = load<Total>(folder, total_name)
+  if not is_finished {
     if not folder.exists(labels_name) { save(folder, labels_name, Labels(max_labels)) }
     if not folder.exists(ranges_name) { save(folder, ranges_name, ranges) }
   }
@@ -85,7 +91,7 @@ pub fn create(path: Path, max_labels: Limit, ranges: Ranges) {
 
   // A run that was killed may have left a name that isn't synced.
   folder.sync()
-  folder.make_folders(writers_name)
+  if not is_finished { folder.make_folders(writers_name) }
 }
 
 pub fn open_to_edit(path: Path) -> Store { open(io.Folder.open_to_edit(path)) }
@@ -93,9 +99,45 @@ pub fn open_to_edit(path: Path) -> Store { open(io.Folder.open_to_edit(path)) }
 pub fn open_to_read(path: Path) -> Store { open(io.Folder.open_to_read(path)) }
 
 fn open(take folder: io.Folder) -> Store {
-  if not folder.exists(writers_name) { fail Problem.not_a_store(folder.name) }
+  if not has_writers(folder) { fail Problem.not_a_store(folder.name) }
   writers = folder.subfolder(writers_name)
-  Store { folder, writers }
+  writers_stat = writers.stat() else fail folder.error(writers_name, :missing)
+  Store { folder, writers, writers_stat }
+}
+
+// Fails if the writers' folder has been lost. Only a store that had one can have been used.
+fn has_writers(folder: io.Folder) -> Bool {
+  if folder.exists(writers_name) { return true }
+  if not shows_use(folder) { return false }
+
+  // The store may have been finished, and then used, since the first look.
+  if not folder.exists(writers_name) { fail Problem.lost_writers(folder.name_of(writers_name)) }
+  true
+}
+
+// Either sign is enough, even if the other can't be read.
+fn shows_use(folder: io.Folder) -> Bool {
+  is_placed = has_places(folder) catch e {
+    if has_folded_figures(folder) { return true }
+    fail e
+  }
+
+  is_placed or has_folded_figures(folder)
+}
+
+fn has_places(folder: io.Folder) -> Bool {
+  folder.exists(labels_name) and load<Labels>(folder, labels_name).has_places()
+}
+
+fn has_folded_figures(folder: io.Folder) -> Bool {
+  folder.exists(total_name) and not load<Total>(folder, total_name).tally.amounts.is_empty()
+}
+
+// Fails if readers would no longer find the writers' folder that was opened. An open folder goes on
+// working wherever it's moved.
+pub fn Store.check_writers(self) {
+  latest = @folder.stat(writers_name) else fail Problem.lost_writers(@writers.name)
+  if not latest.is_same_file(@writers_stat) { fail @folder.error(writers_name, :changed) }
 }
 
 // A total that's missing or damaged is a failure. Taking it for zero would make every figure fall.

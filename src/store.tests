@@ -45,14 +45,18 @@ test "whatever a store with figures has lost, init makes up none of its files" {
     files = ["total", "labels", "ranges"]
     lost = files.filter(_ => each(false, true))
     lose(lost)
-    if each(false, true) { lose(["writers"]) }
+    has_writers = each(true, false)
+    if not has_writers { lose(["writers"]) }
 
+    before = store_contents()
     result = run_command("init s --max-labels 1")
-    if lost.is_empty() {
+    if not has_writers and not (lost.has("total") and lost.has("labels")) {
+      expect result == lost_writers and store_contents() == before
+    } else if lost.is_empty() {
       expect result == CommandResult {} and signups() == 7
     } else if lost.size < files.size {  // With all three gone, it may be a new folder.
       expect result.exit_code == 3 and result.stderr.contains("s/{lost[0]}")
-      expect lost.all(name => read_file("s/{name}") is none)
+      expect store_contents() == before
     }
   })
 }
