@@ -5,7 +5,8 @@ import server/scenarios {
 }
 import ./main
 import ./scenes {
-  feed, fold, max_file_operations, move, record, signups, start_writer, store_contents, with_store,
+  feed, fold, max_file_operations, move, record, report, set_clock, signups, start_writer,
+  store_contents, with_store,
 }
 
 with scenarios
@@ -223,12 +224,39 @@ test "a store in São Paulo has the same ranges as an older version's" {
   })
 }
 
+const begun_otherwise = CommandResult {
+  exit_code: 3,
+  stderr: "counters: \"s\" was begun with other settings. Run `counters init` with those to finish it\n",
+}
+
 test "a store whose making was interrupted can be made again" {
   scenarios.run(main.main, autostart: false, () => {
     _ = simulate(() => run_command("init s"))
     expect run_command("init s") == CommandResult {}
     record("count signup pix\n")
     expect signups() == 1
+  })
+}
+
+test "an init that's refused doesn't settle the zone of an unfinished store" {
+  scenarios.run(main.main, autostart: false, () => {
+    // These are what the Manaus command leaves if the disk fills as it saves the ranges.
+    write_file("s/total", `582b7951 {"tally":{"amounts":[]},"folded":[]}` + "\n")
+    write_file("s/labels", `7c80f633 {"limit":5,"by_step":{}}` + "\n")
+    refusal = run_command("init s")
+    expect run_command("init s --zone America/Manaus --max-labels 5") == CommandResult {}
+    expect refusal == begun_otherwise
+
+    set_clock("2027-01-07T12:00:00Z")
+    record(
+      "at 2027-01-05T03:30:00Z count signup pix 2\nat 2027-01-05T04:00:00Z count signup pix 3\n"
+    )
+    expect report("--by day") == [
+      "2027-01-04 signup (all) 2 0",
+      "2027-01-04 signup pix 2 0",
+      "2027-01-05 signup (all) 3 0",
+      "2027-01-05 signup pix 3 0",
+    ]
   })
 }
 
