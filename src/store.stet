@@ -68,6 +68,11 @@ pub fn create(path: Path, max_labels: Limit, ranges: Ranges) {
     }
   }
 
+  // If it's refused, it has made nothing in the folder.
+  claim if fails Problem(_) {
+    io.Folder.save never called and io.Folder.make_folders never called
+  }
+
   folder = io.Folder.open_or_create(path)
   _lock = folder.lock()
 

@@ -260,6 +260,52 @@ test "an init that's refused doesn't settle the zone of an unfinished store" {
   })
 }
 
+const settings: List<Text> = ["", "--max-labels 5", "--zone UTC", "--max-labels 5 --bound 1s"]
+
+test "whatever is left of an unused store, an init that's refused changes nothing" {
+  (first, second) = (each(settings), each(settings))
+  with_store(first, () => {
+    is_finished = each(false, true)
+    lost = ["total", "labels", "ranges"].filter(_ => each(false, true))
+    lose(lost)
+    if not is_finished { lose(["writers"]) }
+    is_damaged = not lost.has("ranges") and each(false, true)
+    if is_damaged { write_file("s/ranges", "oops") }
+
+    before = store_contents()
+    result = run_command("init s {second}")
+    if result.exit_code == 0 {
+      expect run_command("init s {second}") == CommandResult {} and signups() == 0
+    } else {
+      expect result.exit_code == 3 and store_contents() == before
+      if not is_finished and not is_damaged and not lost.has("total") {
+        expect result == begun_otherwise and first != second
+      }
+    }
+  })
+}
+
+test "whatever stops init, it can finish the store after any number of others are refused" {
+  mine = "init s --zone America/Manaus --max-labels 7"
+  scenarios.run(main.main, autostart: false, () => {
+    _ = simulate(() => run_command(mine))
+
+    // Until the limit is saved, nothing tells another init that the store is spoken for.
+    if read_file("s/labels") is not none {
+      is_finished = run_command("report s").exit_code == 0
+      before = store_contents()
+      for other in settings {
+        result = run_command("init s {other}")
+        expect result.exit_code == 3 and store_contents() == before
+        expect result.stderr.contains("already a store") == is_finished
+      }
+    }
+
+    expect run_command(mine) == CommandResult {}
+    expect read_file("s/ranges") is some(text) and text.contains("America/Manaus")
+  })
+}
+
 test "of two that make a store at once with different settings, one is refused" {
   scenarios.run(main.main, autostart: false, () => {
     check_concurrent("init s --max-labels 1 --bound 1s", "init s --max-labels 2 --bound 2s")
