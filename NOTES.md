@@ -24,7 +24,8 @@
 11. Once `limit` has succeeded, the store has that limit until it's set again, even after a power
     cut.
 12. A `limit` that's killed leaves the old limit or the new one, and a store that works.
-13. No `init` hides the loss of `writers/` from a store that shows use.
+13. An `init` that's refused changes nothing, and none hides the loss of `writers/` from a store
+    that shows use.
 
 ## Other rules
 - A line counts once its writer has written it, which it does as soon as the line arrives. Lines
@@ -100,4 +101,6 @@
 - A store shows use if a label has a place, or the total has a figure, even a count of 0. Without
   `writers/`, either sign is enough. If there's neither, and `labels` or `total` can't be read,
   every command fails and names that file.
-- What `init` adds to an unfinished store follows the umask and the user of that `init`.
+- An `init` saves the limit first, and then the ranges and the zone. Another finishes its store if
+  it agrees with as much as was saved, and settles the rest. What it adds follows its own umask and
+  user.

@@ -20,6 +20,7 @@ pub type Problem =
   | not_a_store(folder: Text)
   | lost_writers(folder: Text)
   | other_settings(folder: Text)
+  | begun_otherwise(folder: Text)
   | unreadable(file: Text, reason: Text)
   | limit_in_doubt(cause: io.Error)
 
@@ -32,6 +33,9 @@ pub Problem is Shown {
         "{folder} is missing, and unfolded figures may have gone with it. {advice}"
       }
       :other_settings(folder) => "{folder} is already a store, with other settings"
+      :begun_otherwise(folder) => {
+        "{folder} was begun with other settings. Run `counters init` with those to finish it"
+      }
       :unreadable(file, reason) => "can't read {file}: {reason}"
       :limit_in_doubt(cause) => "{cause}. The store may have the old limit or the new"
     }
@@ -80,19 +84,21 @@ pub fn create(path: Path, max_labels: Limit, ranges: Ranges) {
   // has been lost, and an empty one in its place would hide that.
   is_finished = has_writers(folder)
   is_new = [total_name, labels_name, ranges_name, writers_name].all(name => not folder.exists(name))
+  needs_labels = not is_finished and not folder.exists(labels_name)
+  needs_ranges = not is_finished and not folder.exists(ranges_name)
+
+  // All that's there is checked before anything is saved.
+  if not is_new { _ = load<Total>(folder, total_name) }
+  has_other_limit = not needs_labels and load<Labels>(folder, labels_name).limit != max_labels
+  has_other_ranges = not needs_ranges and load<Ranges>(folder, ranges_name) != ranges
+  if has_other_limit or has_other_ranges {
+    if is_finished { fail Problem.other_settings(folder.name) }
+    fail Problem.begun_otherwise(folder.name)
+  }
+
   if is_new { save(folder, total_name, Total()) }
-
-  _ = load<Total>(folder, total_name)
-  if not is_finished {
-    if not folder.exists(labels_name) { save(folder, labels_name, Labels(max_labels)) }
-    if not folder.exists(ranges_name) { save(folder, ranges_name, ranges) }
-  }
-
-  saved_limit = load<Labels>(folder, labels_name).limit
-  saved_ranges = load<Ranges>(folder, ranges_name)
-  if saved_limit != max_labels or saved_ranges != ranges {
-    fail Problem.other_settings(folder.name)
-  }
+  if needs_labels { save(folder, labels_name, Labels(max_labels)) }
+  if needs_ranges { save(folder, ranges_name, ranges) }
 
   // A run that was killed may have left a name that isn't synced.
   folder.sync()

@@ -1,7 +1,8 @@
 import io
 import sim
 import server/scenarios {
-  CommandResult, check_concurrent, main_host, read_file, remove_file, run_command, write_file,
+  CommandResult, check_concurrent, main_host, power_loss, read_file, remove_file, run_command,
+  write_file,
 }
 import ./main
 import ./scenes {
@@ -226,7 +227,8 @@ test "a store in São Paulo has the same ranges as an older version's" {
 
 const begun_otherwise = CommandResult {
   exit_code: 3,
-  stderr: "counters: \"s\" was begun with other settings. Run `counters init` with those to finish it\n",
+  stderr: "counters: \"s\" was begun with other settings. Run `counters init` with those to "
+    + "finish it\n",
 }
 
 test "a store whose making was interrupted can be made again" {
@@ -289,6 +291,9 @@ test "whatever stops init, it can finish the store after any number of others ar
   mine = "init s --zone America/Manaus --max-labels 7"
   scenarios.run(main.main, autostart: false, () => {
     _ = simulate(() => run_command(mine))
+
+    // Otherwise the simulation may do this during the checks, and undo what that run hadn't synced.
+    power_loss()
 
     // Until the limit is saved, nothing tells another init that the store is spoken for.
     if read_file("s/labels") is not none {
