@@ -2,6 +2,7 @@
 import file_details
 import io
 import sim
+import unix
 import server/scenarios { CommandResult, main_host, run_command }
 import ./main
 import ./scenes { fold, max_file_operations, record, set_limit, signups, writers_files }
@@ -21,10 +22,12 @@ fn with_store_made_under(umask: Int, scene: fn()) {
   })
 }
 
-fn mode_of(path: Path) -> Int {
-  found = main_host().run_function(() => file_details.metadata(path, follow: false))
-  found?.mode else panic("expected a file")
+fn metadata_of(path: Path) -> unix.Metadata {
+  main_host().run_function(() => file_details.metadata(path, follow: false))
+    else panic("expected a file")
 }
+
+fn mode_of(path: Path) -> Int { metadata_of(path).mode }
 
 test "a script with umask 077 leaves a file that the store's group can read" {
   with_store_made_under(0o002, () => {
@@ -140,5 +143,57 @@ test "a writer's file that can't be read is never passed over" {
     })
 
     expect signups() == 2
+  })
+}
+
+data Person { user: Int, group: Int }
+
+const root = Person { user: 0, group: 0 }
+const owner = Person { user: 1000, group: 2000 }
+
+// The commands that start from now on are this person's.
+fn log_in(person: Person) {
+  main_host().edit_disk(disk => {
+    (disk.user, disk.group) = (person.user, person.group)
+    disk.ignores_modes = person == root
+  })
+}
+
+fn Person.may_read(self, path: Path) -> Bool {
+  file = metadata_of(path)
+  bit = if file.user == @user { 0o400 } else if file.group == @group { 0o040 } else { 0o004 }
+  (file.mode & bit) != 0
+}
+
+// Runs a scene as this person, who's denied every file that Linux wouldn't let them read.
+fn as_person(person: Person, scene: fn()) {
+  closed = store_files().filter(path => not person.may_read(path)).map(path => "{path}")
+  log_in(person)
+  main_host().edit_disk(disk => { disk.denied = closed })
+  scene()
+  main_host().edit_disk(disk => { disk.denied = [] })
+  log_in(root)
+}
+
+// Leaves a store that `owner` made. The scene starts as root.
+fn with_owners_store(umask: Int, scene: fn()) {
+  with_store_made_under(umask, () => {
+    for path in store_files() + ["s", "s/writers"] {
+      main_host().run_function(() => file_details.chown(path, owner.user, owner.group))
+    }
+
+    log_in(root)
+    scene()
+  })
+}
+
+test "a line that root records doesn't stop the owner's reports or folds" {
+  with_owners_store(0o027, () => {
+    record("count signup pix 2\n")
+    as_person(owner, () => {
+      expect run_command("report s").stderr == "" and signups() == 2
+      fold()
+      expect signups() == 2 and writers_files().is_empty()
+    })
   })
 }
