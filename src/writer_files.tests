@@ -2,8 +2,9 @@
 import file_details
 import io
 import sim
-import unix
-import server/scenarios { CommandResult, main_host, run_command }
+import system
+import unix { FileControl }
+import server/scenarios { CommandResult, main_host, run_command, write_file }
 import ./main
 import ./scenes { fold, max_file_operations, record, set_limit, signups, writers_files }
 
@@ -195,5 +196,107 @@ test "a line that root records doesn't stop the owner's reports or folds" {
       fold()
       expect signups() == 2 and writers_files().is_empty()
     })
+  })
+}
+
+fn owner_of(path: Path) -> Person {
+  file = metadata_of(path)
+  Person { user: file.user, group: file.group }
+}
+
+// The owner can do all that they could before, and sees one of these counts.
+fn check_owner_can_work(counts: [Int]) {
+  as_person(owner, () => {
+    seen = signups()
+    fold()
+    expect counts.has(seen) and signups() == seen
+  })
+}
+
+test "whatever root runs, and wherever it's killed, the owner can still report, fold and record" {
+  with_owners_store(0o077, () => {
+    as_person(owner, () => record("count signup pix\n"))
+    set_umask(0o077)
+    command = each("record s", "fold s", "limit s 5", "init s")
+    operation = each(1..=max_file_operations)
+    (_, other) = sim.pause_at_file_operation(
+      operation,
+      1m,
+      () => run_command(command, input: "count signup card 2\n"),
+      caller => sim.kill(caller),
+    )
+    check_owner_can_work(if command == "record s" { [1, 3] } else { [1, 1] })
+    as_person(owner, () => record("count login pix\n"))
+    if operation == max_file_operations { expect other is none }
+  })
+}
+
+test "nor does root's writer hold them up at any of its steps" {
+  with_owners_store(each(0o027, 0o022), () => {
+    operation = each(1..=max_file_operations)
+    (writer, other) = sim.pause_at_file_operation(
+      operation,
+      1m,
+      () => run_command("record s", input: "count signup card 2\n"),
+      _ => check_owner_can_work([0, 2]),
+    )
+    expect writer == CommandResult {}
+    check_owner_can_work([2])
+    if operation == max_file_operations { expect other is none }
+  })
+}
+
+test "nor does one that loses power or meets a bad disk leave a file that isn't the owner's" {
+  with_owners_store(0o027, () => {
+    _ = simulate(() => run_command("record s", input: "count signup card 2\n"))
+    for name in writers_files().filter(name => name.ends_with(".log")) {
+      expect owner_of("s/writers/{name}") == owner
+    }
+  })
+}
+
+// In a sticky folder, only its owner may remove a file.
+test "a draft that a fold may not remove doesn't fail it" {
+  with_owners_store(0o002, () => {
+    write_file("s/writers/ef90bf5f-2779-4ea5-b1de-599a83c39bc3.new", "")
+    FileControl.remove_in.answer_next(:failed(:denied))
+    fold()
+    expect writers_files().size == 1
+  })
+}
+
+test "a writer gives its file the owner and the group of the ranges, each if it may" {
+  with_owners_store(0o000, () => {
+    // New files get another group, as they do from a member whose own group isn't the store's.
+    main_host().run_function(() => {
+      file_details.chown("s/writers", none, 3000)
+      file_details.chmod("s/writers", 0o2777)
+    })
+
+    (writer, expected) = each(
+      (root, owner),
+      (Person { user: 1001, group: 2000 }, Person { user: 1001, group: 2000 }),
+      (Person { user: 1000, group: 4000 }, Person { user: 1000, group: 3000 }),
+      (Person { user: 1001, group: 4000 }, Person { user: 1001, group: 3000 }),
+    )
+    as_person(writer, () => record("count signup pix 2\n"))
+    path: Path = "s/writers/{writers_files()[0]}"
+    expect owner_of(path) == expected and mode_of(path) == 0o666 and signups() == 2
+  })
+}
+
+test "a writer records however Linux refuses it those, but not if the disk fails" {
+  with_owners_store(0o022, () => {
+    record("count signup pix\n")
+    fold()
+    reason: system.FsError = each(:denied, :invalid, :unsupported, :other)
+    FileControl.chown_in.answer_next(:failed(reason))
+    result = run_command("record s", input: "count signup pix 2\n")
+    if reason is :other {
+      expect result.exit_code == 3 and signups() == 1
+    } else {
+      expect result == CommandResult {} and signups() == 3
+      expect owner_of("s/writers/{writers_files()[0]}") == Person { ..owner, group: root.group }
+    }
   })
 }
