@@ -14,7 +14,8 @@
 5. A step never shows more labels than the store's limit now allows, and the rest still add to its
    total.
 6. A duration is counted in exactly one timing range, the one that it lies in.
-7. No script's umask changes who can report on a store or fold it.
+7. No script's umask changes who can report on a store or fold it. A script that root runs never
+   stops anyone's reports or folds, even if it's killed as it starts.
 8. No name of more than 200 bytes gets into a store. One that's already there keeps its place and
    its figures.
 9. Every count and duration is on exactly one day, or is undated, and never moves. So the periods of
@@ -74,8 +75,11 @@
   that's doing the same. It may wait for ever, as when that one is suspended, and so may `limit`.
 - A writer's file takes the nine read, write and execute bits of `ranges`, and not its setuid,
   setgid or sticky bit, or its ACL. A writer that can't set them can't record.
+- A writer that Linux won't let give its file the owner or the group of `ranges` says nothing of it.
+  If the attempt fails in another way, as on a bad disk or over a quota, it can't record.
 - A writer that's starting, or is killed or fails at any moment of its start, makes nobody's report
-  or fold fail. It may leave an empty `.new` file, which stays until a fold that may open it.
+  or fold fail. It may leave an empty `.new` file, which stays until a fold that may open
+  and remove it.
 - A store's timing ranges and zone can't be changed after `init`. Zones are compared by name, so
   `Brazil/East` isn't `America/Sao_Paulo`, and a name's case matters.
 - A line that arrives in pieces is read when its newline is. That settles its day, and which day is

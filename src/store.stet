@@ -42,8 +42,10 @@ pub Problem is Shown {
   }
 }
 
-// The bits of a file's mode that say who may read, write and run it.
-pub type Permissions = Int where 0 <= it <= 0o777
+// Whose a file is, and the bits of its mode that say who may read, write and run it.
+pub data Permissions { user: Id, group: Id, mode: Mode }
+pub type Id = Int where 0 <= it < 0xffff_ffff
+pub type Mode = Int where 0 <= it <= 0o777
 
 pub type Store { folder: io.Folder, pub readonly writers: io.Folder, writers_stat: io.Stat }
 
@@ -177,7 +179,8 @@ pub fn Store.zone_of(self, ranges: Ranges) -> Zone {
 
 // Who may use the store. `init` settles that when it makes the ranges, which are never saved again.
 pub fn Store.permissions(self) -> Permissions {
-  file_details.metadata_of(@folder.open(ranges_name)).mode & 0o777
+  found = file_details.metadata_of(@folder.open(ranges_name))
+  Permissions { user: found.user, group: found.group, mode: found.mode & 0o777 }
 }
 
 pub fn Store.load_labels(self) -> Labels {
