@@ -199,6 +199,27 @@ test "a writer doesn't guess at the limit once the labels are lost" {
   })
 }
 
+// Writes over the labels without making a new file, as `cp` and the shell do.
+fn overwrite_labels(text: Str) {
+  main_host().run_function(() => {
+    file = io.open_to_write("s/labels")
+    file.resize(0)
+    file.add(text)
+  })
+}
+
+test "nor does it once they've been emptied in place" {
+  with_full_store(() => {
+    writer = start_writer("count signup card\n")
+    overwrite_labels("")
+    feed(writer, "count signup boleto\n")
+    writer.close_input()
+    expect writer.wait_for_exit(1s) == 3
+    expect writer.stderr() == "counters: can't read s/labels: \"it's damaged\"\n"
+    expect signups() == 8
+  })
+}
+
 test "limit needs a store, and makes none" {
   with_store(() => {
     expect run_command("limit nowhere 5")
