@@ -1,11 +1,13 @@
 // Checks the limit command.
+import file_details
 import io
 import sim
 import tasks
 import server/scenarios {
-  CommandResult, check_all_or_nothing, check_concurrent, main_host, power_loss, read_file,
-  remove_file, run_command, set_disk_fault, wait, write_file,
+  CommandResult, HostProcess, check_all_or_nothing, check_concurrent, main_host, power_loss,
+  read_file, remove_file, run_command, set_disk_fault, wait, write_file,
 }
+import ./checksums
 import ./scenes {
   feed, fold, max_file_operations, record, report, set_clock, set_limit, signups, start_writer,
   with_store,
@@ -218,6 +220,55 @@ test "nor does it once they've been emptied in place" {
     expect writer.stderr() == "counters: can't read s/labels: \"it's damaged\"\n"
     expect signups() == 8
   })
+}
+
+type Way = saved | in_place | in_place_with_old_time
+
+fn Way.change_labels(self, text: Str) {
+  before = main_host().run_function(() => io.stat("s/labels")) else panic("expected a file")
+  if self is :saved {
+    main_host().run_function(() => io.save("s/labels", text))
+  } else {
+    overwrite_labels(text)
+  }
+
+  if self is :in_place_with_old_time {
+    main_host()
+      .run_function(() => file_details.set_times("s/labels", before.modified, before.modified))
+  }
+}
+
+// Returns the exit code and the messages of a writer that gets this last line, and the report.
+fn finish(writer: HostProcess, line: Str) -> (Int?, Text, List<Text>) {
+  feed(writer, line)
+  writer.close_input()
+  (writer.wait_for_exit(1s), writer.stderr(), report())
+}
+
+test "however the labels change, a running writer treats a label with no place as a new one would" {
+  sound = `26718b28 {"limit":1,"by_step":{"signup":["pix"]}}` + "\n"
+  copies = [
+    `{"limit":2,"by_step":{"signup":["pix"]}}`,
+    `{"limit":20,"by_step":{"signup":["pix"]}}`,
+    `{"limit":1,"by_step":{"signup":["ted"]}}`,
+    `{"limit":2,"by_step":{"signup":["pix","card"]}}`,
+  ].map(body => "{checksums.seal("labels", body)}\n")
+  damaged: List<Text> = ["", sound[..20], "{sound}junk\n", sound.replace("pix", "pax")]
+  (way, text) = (each(Way.all), each(copies + damaged + [sound]))
+  earlier = each("", "count signup card\n")
+  var outcomes = List<(Int?, Text, List<Text>)>()
+  for is_running in [true, false] {
+    with_full_store(() => {
+      first = start_writer(earlier)
+      way.change_labels(text)
+      outcomes.push(
+        finish(if is_running { first } else { start_writer("") }, "count signup ted 8\n")
+      )
+    })
+  }
+
+  expect outcomes[0] == outcomes[1]
+  expect outcomes[0].0 == if damaged.has(text) { 3 } else { 0 }
 }
 
 test "limit needs a store, and makes none" {

@@ -66,6 +66,35 @@ exec 3>&-
 wait "$writer"
 writer=''
 
+# It follows a copy of the same size that's written over the labels, even with the time put back,
+# and stops recording once they're damaged.
+cp store/labels lower
+"$PROGRAM" limit store 3
+cp store/labels higher
+cp lower store/labels
+touch -r store/labels higher
+"$PROGRAM" record store < pipe 2> error &
+writer=$!
+exec 3> pipe
+echo 'count signup card' >&3
+expect_soon '8 0'
+sleep 0.05  # Longer than a tick of the disk's clock.
+cp -p higher store/labels
+printf 'count signup card 2\ncount signup boleto\n' >&3
+expect_soon '11 0'
+"$PROGRAM" report store | grep -Eq '^signup +card +2 +0$'
+echo 'count signup boleto' >&3
+expect_soon '12 0'
+echo junk >> store/labels
+echo 'count signup boleto' >&3
+exec 3>&-
+status=0
+wait "$writer" || status=$?
+writer=''
+[ $status = 3 ]
+grep -q 'store/labels.*damaged' error
+[ "$(signups)" = '12 0' ]
+
 # A script outlives a writer that can't record, even if it writes more than a pipe holds.
 { yes 'count signup pix' | head -n 100000 && touch survived; } | "$PROGRAM" record typo 2> error \
   && exit 1
