@@ -6,14 +6,14 @@ import ./events
 import ./labels { Labels }
 import ./operations { Operations }
 import ./recorder { RawBatch, Recorder }
-import ./store { Store }
+import ./store { LabelsFile, Store }
 import ./tally { Key }
 import ./writer_files { Batch, Writer }
 
 type Session {
   store: Store,
-  labels: Labels,        // These may lack the newest places, and have an older limit.
-  labels_file: io.File,  // It was opened before they were loaded.
+  labels: Labels,           // These may lack the newest places, and have an older limit.
+  labels_file: LabelsFile,  // It was opened before they were loaded.
   writer: Writer,
   recorder: Recorder,
   operations: Operations = Operations(),
@@ -163,8 +163,8 @@ fn Session.find_places(edit self, keys: [Key]) {
 
   if not keys.any(key => key.label is :named(name) and not @labels.has(key.step, name)) { return }
 
-  // The limit may have been raised. Finding that out takes no lock, so a step that's still full
-  // doesn't make its writer wait.
+  // The limit may have been raised, or the file damaged. Finding that out takes no lock, so a step
+  // that's still full doesn't make its writer wait.
   if not @labels.has_room_for_any(keys) and not @store.is_latest_labels(@labels_file) {
     @labels_file = @store.open_labels()
     @labels = @store.load_labels()

@@ -4,6 +4,7 @@ import file_details
 import io
 import json { Json }
 import tzdata
+import unix { Metadata }
 import zone { Zone }
 import ./checksums
 import ./labels { Labels, Limit }
@@ -200,13 +201,21 @@ pub fn Store.load_labels(self) -> Labels {
   labels
 }
 
-// Each save of the labels makes a new file, and none can have the identity of one that's still
-// open. So open this before loading them, and `is_latest_labels` can tell whether to load them
-// again.
-pub fn Store.open_labels(self) -> io.File { @folder.open(labels_name) }
+// The labels' file as it once was. Each save makes a new file, and none can have the identity of
+// one that's still open. A change by hand may keep the file, but not its size and times.
+pub type LabelsFile { open: io.File, found: Metadata }
 
-pub fn Store.is_latest_labels(self, file: io.File) -> Bool {
-  @folder.stat(labels_name) is some(latest) and latest.is_same_file(file.stat())
+// Open this before loading the labels, and `is_latest_labels` can tell whether to load them again.
+pub fn Store.open_labels(self) -> LabelsFile {
+  file = @folder.open(labels_name)
+  LabelsFile { found: file_details.metadata_of(file), open: file }
+}
+
+pub fn Store.is_latest_labels(self, file: LabelsFile) -> Bool {
+  latest = file_details.metadata_in(@folder, labels_name) else return false
+
+  // Reading a file may change when it was accessed.
+  Metadata { ..latest, accessed: file.found.accessed } == file.found
 }
 
 // Gives places to these keys' labels, in order, while there's room. Returns the latest labels.
