@@ -27,6 +27,9 @@
 12. A `limit` that's killed leaves the old limit or the new one, and a store that works.
 13. An `init` that's refused changes nothing, and none hides the loss of `writers/` from a store
     that shows use.
+14. A backup taken as README.md says has every figure that was reported before it began, and counts
+    nothing twice. So a fold has to hold an flock on `writers/`, and whoever saves `labels` one on
+    the store's folder.
 
 ## Other rules
 - A line counts once its writer has written it, which it does as soon as the line arrives. Lines
@@ -70,9 +73,10 @@
   place.
 - A writer is alive while its input is open, so a script's background child that inherits the pipe
   keeps it alive, and a killed script's operations under way. A suspended writer is alive too.
-- Anyone may start a fold, and nothing folds by itself. Folds wait for one another.
-- A writer waits only to give a new label its place, and only for `init`, `limit` or another writer
-  that's doing the same. It may wait for ever, as when that one is suspended, and so may `limit`.
+- Anyone may start a fold, and nothing folds by itself. Folds wait for one another, and for a backup.
+- A writer waits only to give a new label its place, and only for `init`, `limit`, a backup or
+  another writer that's doing the same. It may wait for ever, as when that one is suspended, and so
+  may `limit`.
 - A writer's file takes the nine read, write and execute bits of `ranges`, and not its setuid,
   setgid or sticky bit, or its ACL. A writer that can't set them can't record.
 - A writer that Linux won't let give its file the owner or the group of `ranges` says nothing of it.

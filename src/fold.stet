@@ -14,7 +14,8 @@ pub fn run(path: Path) -> List<Text> {
 
   opened = store.open_to_edit(path)
 
-  // Folds take turns. Writers and reports never ask for this lock.
+  // Folds take turns, with each other and with backups. Writers and reports never ask for this
+  // lock.
   turn = opened.writers.lock()
   damaged = fold_logs(opened, turn)
   writer_files.remove_abandoned_drafts(opened.writers)
