@@ -1,9 +1,7 @@
 # Notes
 
 ## Open questions
-- Should `limit` be able to go below the number of labels that a step already has? Today it exits
-  with 3 and changes nothing. Taking a place away would lower that label's figures (rule 1), and
-  leaving it would show more labels than allowed (rule 5). To allow it, one of those has to give.
+None.
 
 ## What must always hold
 1. A count or a timing that a report has shown, for any day or for all, is never lower in a later
@@ -56,8 +54,6 @@
   to arrive while there's room get the places, for good.
 - Counts, timings and operations under way share a step's places for labels. A label arrives with
   each `count` (even of 0), `time` or `begin`. An `end` or a wrong line takes no place.
-- `limit` can go as low as the most places that any step has given. That includes a place with no
-  row in a report, as when its label only had operations, and they've ended.
 - An operation that began in `(overflow)` stays there until it ends, even if its label gets a place
   meanwhile. An `end` closes its writer's oldest operation with that step and label.
 - If the disk fails after `limit` has put the new limit in place, it puts the old one back. If that
@@ -67,13 +63,15 @@
 - A writer's lines give the same report however the pipe cuts them.
 - N is from 0 to 2^63 - 1. A duration is rounded down to a microsecond.
 - A writer that can't record says so at once, and stops being alive. It reads and drops the rest of
-  its input, so that its script isn't killed by SIGPIPE. So does one whose command line is wrong.
+  its input, so that its script isn't killed by SIGPIPE. So does one whose command line is wrong,
+  but not one that can't start a thread.
 - A writer can't record once its file or `writers/` has been removed, moved or replaced. It finds
   that out at its next line. Nor can it once `labels` is lost or damaged, if a line's label has no
   place.
 - A writer is alive while its input is open, so a script's background child that inherits the pipe
   keeps it alive, and a killed script's operations under way. A suspended writer is alive too.
-- Anyone may start a fold, and nothing folds by itself. Folds wait for one another, and for a backup.
+- Anyone may start a fold, and nothing folds by itself. Folds wait for one another, and for a
+  backup.
 - A writer waits only to give a new label its place, and only for `init`, `limit`, a backup or
   another writer that's doing the same. It may wait for ever, as when that one is suspended, and so
   may `limit`.
@@ -98,6 +96,7 @@
 - A `--by` report with no periods is the first table's heading alone, or `{"periods":[]}`.
 - An older copy's `report`, `fold` and `init` may exit with 3 once a store has days. Its `record`
   still works, and is undated, unless the store's zone isn't the default. Then it exits with 3 too.
+  One from before commit 515b26f shows nothing under way.
 - A report leaves out the timing ranges that are empty. In JSON, their ends are in microseconds, and
   an open end is null.
 - A damaged line in a writer's file, such as a power cut may leave, is left out, with a warning and

@@ -1,4 +1,6 @@
 # Reviews
+Both bugs below have been fixed since, and so have points 8, 9 and 11. The owner has accepted the
+other points as they stand.
 
 ## 2027-01-07, after `limit` was added
 One small bug, which loses no figure. No count fell or was counted twice in any run, unless files
