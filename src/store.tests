@@ -1,3 +1,4 @@
+import file_details
 import io
 import sim
 import server/scenarios {
@@ -198,6 +199,45 @@ test "a running writer changes nothing once that folder has gone, and exits with
 
     move("aside", "s/writers")
     expect signups() == 5
+  })
+}
+
+fn link(target: Path, at: Path) {
+  main_host().run_function(() => file_details.make_symlink(target, at))
+}
+
+fn refusal_of_writers(reason: Str) -> CommandResult {
+  CommandResult { exit_code: 3, stderr: "counters: \"s/writers\": {reason}\n" }
+}
+
+test "init refuses a link in place of the writers' folder, and succeeds once that's back" {
+  with_store(() => {
+    record("count signup pix 5\n")
+    move("s/writers", "aside")
+    if each(true, false) { link("../aside", "s/writers") } else { link("nowhere", "s/writers") }
+    before = store_contents()
+    expect run_command("init s") == refusal_of_writers("it's a symbolic link, which isn't followed")
+    expect store_contents() == before
+
+    lose(["writers"])
+    move("aside", "s/writers")
+    expect run_command("init s") == CommandResult {}
+    expect report() == ["signup (all) 5 0", "signup pix 5 0"]
+  })
+}
+
+test "it refuses a plain file there too, whether or not the store shows use" {
+  (limit, lines) = each((100, "count signup pix 5\n"), (0, "count signup pix 5\n"), (100, ""))
+  with_store("--max-labels {limit}", () => {
+    record(lines)
+    if limit == 0 { fold() }
+    move("s/writers", "aside")
+    write_file("s/writers", each("", "moved\n"))
+    before = store_contents()
+    for command in ["init s --max-labels {limit}", "report s"] {
+      expect run_command(command) == refusal_of_writers("it isn't a folder")
+      expect store_contents() == before
+    }
   })
 }
 
