@@ -80,6 +80,9 @@ pub fn create(path: Path, max_labels: Limit, ranges: Ranges) {
     io.Folder.save never called and io.Folder.make_folders never called
   }
 
+  // It succeeds only if it could open the writers' folder, as every other command has to.
+  claim if succeeds { io.Folder.subfolder(_, "writers") returned _ }
+
   folder = io.Folder.open_or_create(path)
   _lock = folder.lock()
 

@@ -241,6 +241,117 @@ test "it refuses a plain file there too, whether or not the store shows use" {
   })
 }
 
+// What may be found under the name of a part of a store.
+type StandIn = link_out | link_in | link_to_nothing | link_to_itself | file | pipe | folder
+
+// Makes one, for a part that has been moved to `aside`.
+fn StandIn.put_in_place_of(self, name: Str) {
+  path: Path = "s/{name}"
+  match self {
+    :link_out => link("../aside", path)
+    :link_in => link(".", path)
+    :link_to_nothing => link("nowhere", path)
+    :link_to_itself => link("./{name}", path)
+    :file => write_file(path.display(), "moved\n")
+    :pipe => main_host().run_function(() => file_details.make_pipe(path, 0o644))
+    :folder => main_host().run_function(() => io.make_folders(path))
+  }
+}
+
+// Returns the name, kind, identity, size and time of everything in the store and beside it.
+fn entries() -> List<(Text, io.Stat)> {
+  main_host().run_function(() => io.walk(".", _ => true)).map(entry => (entry.name, entry.stat))
+}
+
+fn do_other_commands_work() -> Bool {
+  ["record s", "report s", "fold s", "limit s 100"].all(command => {
+    run_command(command, input: "count login card\n").exit_code == 0
+  })
+}
+
+test "whatever stands in for a part of a store, init succeeds only if the other commands work" {
+  with_store(() => {
+    if each(false, true) { record("count signup pix 5\n") }
+    if each(false, true) { fold() }
+    name = each("writers", "total", "labels", "ranges")
+    move("s/{name}", "aside")
+    each(StandIn.all).put_in_place_of(name)
+
+    before = entries()
+    result = run_command("init s")
+    expect entries() == before
+    expect result.exit_code == if do_other_commands_work() { 0 } else { 3 }
+    if result.exit_code != 0 { expect result.stderr.contains("s/{name}") }
+  })
+}
+
+test "however few of its files a store has, init says what the others do of a false writers" {
+  with_store(() => {
+    lose(["total", "labels", "ranges"].filter(_ => each(false, true)))
+    move("s/writers", "aside")
+    each(StandIn.all.filter(it => it is not :folder)).put_in_place_of("writers")
+
+    before = entries()
+    result = run_command("init s")
+    expect result.exit_code == 3 and result.stderr.starts_with("counters: \"s/writers\": ")
+    for command in ["record s", "report s", "fold s", "limit s 9"] {
+      expect run_command(command) == result
+    }
+
+    expect entries() == before
+  })
+}
+
+test "init succeeds only if its user may list and enter the writers' folder" {
+  with_store(() => {
+    record("count signup pix 5\n")
+    mode = each(0..=7) * 0o100
+    main_host().run_function(() => file_details.chmod("s/writers", mode))
+    is_open = (mode & 0o500) == 0o500
+    expected = if is_open { CommandResult {} } else { refusal_of_writers("access is denied") }
+    expect run_command("init s") == expected
+    expect run_command("report s").stderr == expected.stderr
+  })
+}
+
+test "nor does it succeed if its umask closes the folder that it makes" {
+  scenarios.run(main.main, autostart: false, () => {
+    main_host().run_function(() => io.make_folders("s"))
+    umask = each(0o177, 0o477, 0o777)
+    main_host().edit_disk(disk => { disk.default_umask = umask })
+    expect run_command("init s").exit_code == 3
+  })
+}
+
+test "nor if something else takes that folder's name at any step before it's made" {
+  scenarios.run(main.main, autostart: false, () => {
+    main_host().run_function(() => io.make_folders("s"))
+    main_host().run_function(() => io.make_folders("aside"))
+    stand_in: StandIn = each(:link_out, :link_to_nothing, :file)
+    operation = each(1..=max_file_operations)
+    (result, is_taken) = sim.pause_at_file_operation(
+      operation,
+      1m,
+      () => run_command("init s"),
+      _ => {
+        is_free = not main_host().run_function(() => io.exists("s/writers"))
+        if is_free { stand_in.put_in_place_of("writers") }
+        is_free
+      },
+    )
+    expect result.exit_code == if is_taken == true { 3 } else { 0 }
+    if operation == max_file_operations { expect is_taken is none }
+  })
+}
+
+test "a store's own folder may be reached by a link" {
+  with_store(() => {
+    move("s", "real")
+    link("real", "s")
+    expect run_command("init s") == CommandResult {} and do_other_commands_work()
+  })
+}
+
 test "init can't change a store's settings" {
   with_store(() => {
     expect run_command("init s {each("--max-labels 3", "--bound 1s", "--zone UTC")}")
