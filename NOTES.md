@@ -1,7 +1,9 @@
 # Notes
 
 ## Open questions
-None.
+- Should `init` also refuse a user who may read a store but not write in it? It exits with 0 for
+  them, as it always has, so a script that only reports can begin with it. But one that goes on to
+  `record` as that user loses its lines, with a message and exit code 3 from `record`.
 
 ## What must always hold
 1. A count or a timing that a report has shown, for any day or for all, is never lower in a later
@@ -28,6 +30,8 @@ None.
 14. A backup taken as README.md says has every figure that was reported before it began, and counts
     nothing twice. So a fold has to hold an flock on `writers/`, and whoever saves `labels` one on
     the store's folder.
+15. `init` exits with 0 only if the store has a `writers` folder that the other commands accept. No
+    command follows a link in its place, or removes or replaces what's there.
 
 ## Other rules
 - A line counts once its writer has written it, which it does as soon as the line arrives. Lines
@@ -108,6 +112,9 @@ None.
 - A store shows use if a label has a place, or the total has a figure, even a count of 0. Without
   `writers/`, either sign is enough. If there's neither, and `labels` or `total` can't be read,
   every command fails and names that file.
+- If `writers` isn't a real folder, or is closed to its user, `init` says so before any other fault.
+- An `init` whose own umask closes the `writers` that it has made, as 177 does, exits with 3. That's
+  a failure and not a refusal, so what it has made stays.
 - An `init` saves the limit first, and then the ranges and the zone. Another finishes its store if
   it agrees with as much as was saved, and settles the rest. What it adds follows its own umask and
   user.

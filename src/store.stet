@@ -62,7 +62,10 @@ pub fn create(path: Path, max_labels: Limit, ranges: Ranges) {
     io.Folder.exists(_, "labels") returned false and io.Folder.exists(_, "ranges") returned false
   }
 
-  // It makes the writers' folder only where no label has a place and no figure has been folded.
+  // It makes the writers' folder only where nothing has that name, no label has a place and no
+  // figure has been folded.
+  claim before io.Folder.make_folders(_, _, _, _) { io.Folder.exists(_, "writers") returned false }
+
   claim before io.Folder.make_folders(_, _, _, _) {
     io.Folder.exists(_, "labels") returned false or any load<Labels>(_, name) returned labels {
       name == "labels" and every step: Text, label: Text { not labels.has(step, label) }
@@ -89,6 +92,7 @@ pub fn create(path: Path, max_labels: Limit, ranges: Ranges) {
   // The total comes first, and the writers' folder last. Once that folder is there, a missing file
   // has been lost, and an empty one in its place would hide that.
   is_finished = has_writers(folder)
+  if is_finished { check_can_enter_writers(folder) }
   is_new = [total_name, labels_name, ranges_name, writers_name].all(name => not folder.exists(name))
   needs_labels = not is_finished and not folder.exists(labels_name)
   needs_ranges = not is_finished and not folder.exists(ranges_name)
@@ -108,7 +112,19 @@ pub fn create(path: Path, max_labels: Limit, ranges: Ranges) {
 
   // A run that was killed may have left a name that isn't synced.
   folder.sync()
-  if not is_finished { folder.make_folders(writers_name) }
+  if not is_finished {
+    folder.make_folders(writers_name)
+    check_can_enter_writers(folder)  // A umask can close it even to its owner.
+  }
+}
+
+// Fails as the other commands would if `writers` is a link, isn't a folder or is closed to this
+// user.
+fn check_can_enter_writers(folder: io.Folder) {
+  writers = folder.subfolder(writers_name)
+
+  // A folder may open and still deny every name in it. Asking for one is quicker than a listing.
+  _ = writers.exists("any") catch e { fail folder.error(writers_name, e.reason) }
 }
 
 pub fn open_to_edit(path: Path) -> Store { open(io.Folder.open_to_edit(path)) }

@@ -251,7 +251,9 @@ fn StandIn.put_in_place_of(self, name: Str) {
     :link_out => link("../aside", path)
     :link_in => link(".", path)
     :link_to_nothing => link("nowhere", path)
-    :link_to_itself => link("./{name}", path)
+    :link_to_itself => main_host().run_function(() => {
+      file_details.make_symlink_below(io.Folder.open_to_edit("s"), name, name)
+    })
     :file => write_file(path.display(), "moved\n")
     :pipe => main_host().run_function(() => file_details.make_pipe(path, 0o644))
     :folder => main_host().run_function(() => io.make_folders(path))
