@@ -239,6 +239,15 @@ def check_store_that_has_lost_a_part_has_no_backup():
         assert sorted(os.listdir()) == ["aside", "figures"]
 
 
+def check_link_in_place_of_writers_has_no_backup():
+    start_afresh()
+    record("signup pix 5")
+    os.rename("figures/writers", "aside")
+    os.symlink("../aside", "figures/writers")
+    assert not succeeds(BACK_UP), counts("backup")
+    assert sorted(os.listdir()) == ["aside", "figures"]
+
+
 install(TOP / "bin/copy-store", SCRIPT)
 install(
     TOP / "pausing/cp",
@@ -255,3 +264,4 @@ check_backups_of_a_busy_store()
 check_line_that_is_being_written_is_left_out()
 check_restored_store_is_shared_as_before()
 check_store_that_has_lost_a_part_has_no_backup()
+check_link_in_place_of_writers_has_no_backup()
