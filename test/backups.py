@@ -248,6 +248,23 @@ def check_link_in_place_of_writers_has_no_backup():
     assert sorted(os.listdir()) == ["aside", "figures"]
 
 
+def check_nothing_may_stand_in_for_a_part_of_a_store():
+    stand_ins = ["ln -s ../aside", 'ln -s "$PWD/aside"', "ln -s nowhere", "mkfifo"]
+    for name in "writers", "total", "labels", "ranges":
+        for stand_in in stand_ins + ["touch" if name == "writers" else "mkdir"]:
+            start_afresh()
+            record("signup pix 5")
+            assert succeeds(f"mv figures/{name} aside; {stand_in} figures/{name}")
+            assert not succeeds(BACK_UP), (name, stand_in)
+            assert sorted(os.listdir()) == ["aside", "figures"]
+
+    # The store's own folder may be a link.
+    start_afresh()
+    record("signup pix 5")
+    assert succeeds(f"mv figures real; ln -s real figures\n{BACK_UP}")
+    assert counts("backup") == {("signup", "pix"): 5}
+
+
 install(TOP / "bin/copy-store", SCRIPT)
 install(
     TOP / "pausing/cp",
@@ -264,4 +281,5 @@ check_backups_of_a_busy_store()
 check_line_that_is_being_written_is_left_out()
 check_restored_store_is_shared_as_before()
 check_store_that_has_lost_a_part_has_no_backup()
+check_nothing_may_stand_in_for_a_part_of_a_store()
 check_link_in_place_of_writers_has_no_backup()
