@@ -281,5 +281,5 @@ check_backups_of_a_busy_store()
 check_line_that_is_being_written_is_left_out()
 check_restored_store_is_shared_as_before()
 check_store_that_has_lost_a_part_has_no_backup()
-check_nothing_may_stand_in_for_a_part_of_a_store()
 check_link_in_place_of_writers_has_no_backup()
+check_nothing_may_stand_in_for_a_part_of_a_store()
