@@ -1,10 +1,5 @@
 # Notes
 
-## Open questions
-- Should `init` also refuse a user who may read a store but not write in it? It exits with 0 for
-  them, as it always has, so a script that only reports can begin with it. But one that goes on to
-  `record` as that user loses its lines, with a message and exit code 3 from `record`.
-
 ## What must always hold
 1. A count or a timing that a report has shown, for any day or for all, is never lower in a later
    report of the same days, whatever is killed meanwhile.
