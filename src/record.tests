@@ -354,3 +354,47 @@ test "a writer doesn't wait for a fold, even to take a place" {
     if operation == max_file_operations { expect other is none }
   })
 }
+
+test "one input may mix wrong lines with the edges of every figure" {
+  with_store("--max-labels 2 --bound 2s --bound 100ms --bound 2s", () => {
+    input = """
+      begin signup boleto
+      end signup card
+      count signup (all)
+      time signup pix 100ms
+      time signup pix 100.001ms
+      time signup pix 100.0009ms
+      time signup ted 2s
+      time signup ted 1m
+      count signup pix 9223372036854775807
+      count signup pix 9223372036854775807
+      count signup ted 2
+      count signup pix 12
+      """
+    result = run_command("record s", input)
+    expect result.exit_code == 1 and result.stdout == "" and result.stderr.contains("newline")
+
+    // The operation took a place, though it has no row.
+    refusal = run_command("limit s 1")
+    expect refusal.exit_code == 3 and refusal.stdout == "" and refusal.stderr.contains("signup")
+
+    expect run_command("report s") == CommandResult {
+      stdout: """
+        STEP    LABEL                      COUNT  UNDER WAY
+        signup  (all)       18446744073709551616          0
+        signup  pix         18446744073709551614          0
+        signup  (overflow)                     2          0
+
+        STEP    LABEL       TOOK         TIMES
+        signup  (all)       up to 100ms      2
+        signup  (all)       100ms to 2s      2
+        signup  (all)       over 2s          1
+        signup  pix         up to 100ms      2
+        signup  pix         100ms to 2s      1
+        signup  (overflow)  100ms to 2s      1
+        signup  (overflow)  over 2s          1
+
+        """,
+    }
+  })
+}

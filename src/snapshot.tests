@@ -176,3 +176,78 @@ test "a report that meets a bad disk fails, and never shows other figures" {
     }
   })
 }
+
+const unfolded_log = "writers/b71d09c4-52e3-4a86-8f1b-7e6c3d9a0b25.log"
+
+// Leaves a store whose fold was killed before it removed a file with 5 for signup pix. Another dead
+// writer's file has 2 for ted, a damaged line, and then a count and a begin for pix.
+fn with_killed_fold_and_damaged_line(scene: fn()) {
+  pix = `{"step":"signup","label":{"named":"pix"},"measure":"count","day":"2027-01-04"}`
+  ted = pix.replace("pix", "ted")
+  no_operations = `"begun":{"amounts":[]},"ended":{"amounts":[]}}`
+  files: List<(Text, Text)> = [
+    ("labels", `399e8997 {"limit":2,"by_step":{"signup":["pix","ted"]}}`),
+    ("ranges", `3ff4b469 {"bounds":[1000000]}`),
+    (
+      "total",
+      `b20cca5c {"tally":{"amounts":[[`
+        + pix
+        + `,"5"]]},`
+        + `"folded":["3f2b8c1e-6a4d-4e0f-9b7a-1c5d2e8f4a60.log"]}`,
+    ),
+    (
+      "writers/3f2b8c1e-6a4d-4e0f-9b7a-1c5d2e8f4a60.log",
+      `e2174d91 {"added":{"amounts":[[` + pix + `,"5"]]},` + no_operations,
+    ),
+    (
+      unfolded_log,
+      [
+        `d26c5925 {"added":{"amounts":[[` + ted + `,"2"]]},` + no_operations,
+        `02a60570 {"added":{"amounts":[[` + ted + `,"900"]]},` + no_operations,
+        `2a293c38 {"added":{"amounts":[[`
+          + pix
+          + `,"1"]]},"begun":{"amounts":[[{"step":"signup",`
+          + `"label":{"named":"pix"},"measure":"count"},"1"]]},"ended":{"amounts":[]}}`,
+      ].join("\n"),
+    ),
+  ]
+  with_store(() => {
+    for (name, lines) in files { write_file("s/{name}", "{lines}\n") }
+    scene()
+  })
+}
+
+test "a damaged line and a file that a killed fold left both count for nothing" {
+  with_killed_fold_and_damaged_line(() => {
+    warning = "counters: left out the damaged lines of s/{unfolded_log}\n"
+    expect run_command("report s") == CommandResult {
+      exit_code: 1,
+      stdout: """
+        STEP    LABEL  COUNT  UNDER WAY
+        signup  (all)      8          0
+        signup  pix        6          0
+        signup  ted        2          0
+
+        """,
+      stderr: warning,
+    }
+
+    expect run_command("fold s") == CommandResult { exit_code: 1, stderr: warning }
+    expect run_command("report s --json") == CommandResult {
+      stdout: [
+        `{"steps":[{"step":"signup","count":8,"under_way":0,"timings":[],"labels":[`,
+        `{"label":"pix","count":6,"under_way":0,"timings":[]},`,
+        `{"label":"ted","count":2,"under_way":0,"timings":[]}]}]}` + "\n",
+      ].join(""),
+    }
+  })
+}
+
+test "a total with a changed digit fails a report, though it's still good JSON" {
+  with_killed_fold_and_damaged_line(() => {
+    total = read_file("s/total") else panic("it was written")
+    write_file("s/total", total.replace(`"5"`, `"4"`))
+    result = run_command("report s")
+    expect result.exit_code == 3 and result.stdout == "" and result.stderr.contains("s/total")
+  })
+}
