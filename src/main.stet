@@ -11,6 +11,7 @@ import ./recorder
 import ./report
 import ./snapshot
 import ./store
+import ./stored_files
 import ./writer_files
 
 // Collects counts and timings from short-lived scripts in the folder STORE.
@@ -47,7 +48,7 @@ claim never uses io.Folder.remove except [fold.fold_logs, writer_files.remove_ab
 // Those rules can't be evaded by another call that changes files.
 claim never uses fold.fold_logs except [fold.run]
 
-claim never uses store.save except [
+claim never uses stored_files.save except [
   store.create,
   store.Store.save_total,
   store.Store.admit_in_turn,
@@ -58,12 +59,12 @@ claim never uses store.Store.restore_labels except [store.Store.set_limit_in_tur
 claim never uses store.Store.set_limit_in_turn except [store.Store.set_limit]
 claim never uses store.Store.admit_in_turn except [store.Store.admit_labels]
 claim never uses writer_files.Writer.append except [record.Session.write]
-claim never uses io.File.add except [store.save, writer_files.Writer.append]
+claim never uses io.File.add except [stored_files.save, writer_files.Writer.append]
 
 claim never uses files except [
   files.read,
   store.create,
-  store.save,
+  stored_files.save,
   writer_files.Writer.start,
   io.Folder.open_to_edit,
   io.Folder.lock,

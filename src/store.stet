@@ -2,13 +2,12 @@
 // writers' files.
 import file_details
 import io
-import json { Json }
 import tzdata
 import unix { Metadata }
 import zone { Zone }
-import ./checksums
 import ./labels { Labels, Limit }
 import ./ranges { Ranges }
+import ./stored_files { Unreadable, load, save }
 import ./tally { Key }
 import ./total { Total }
 
@@ -22,7 +21,6 @@ pub type Problem =
   | lost_writers(folder: Text)
   | other_settings(folder: Text)
   | begun_otherwise(folder: Text)
-  | unreadable(file: Text, reason: Text)
   | limit_in_doubt(cause: io.Error)
 
 pub Problem is Shown {
@@ -37,7 +35,6 @@ pub Problem is Shown {
       :begun_otherwise(folder) => {
         "{folder} was begun with other settings. Run `counters init` with those to finish it"
       }
-      :unreadable(file, reason) => "can't read {file}: {reason}"
       :limit_in_doubt(cause) => "{cause}. The store may have the old limit or the new"
     }
   }
@@ -78,8 +75,8 @@ pub fn create(path: Path, max_labels: Limit, ranges: Ranges) {
     }
   }
 
-  // If it's refused, it has made nothing in the folder.
-  claim if fails Problem(_) {
+  // If it fails with anything but an error from the disk, it has made nothing in the folder.
+  claim if fails and not fails io.Error(_) {
     io.Folder.save never called and io.Folder.make_folders never called
   }
 
@@ -194,7 +191,7 @@ pub fn Store.load_ranges(self) -> Ranges { load<Ranges>(@folder, ranges_name) }
 // Returns the rules of the zone that the ranges name. A newer version may know more zones.
 pub fn Store.zone_of(self, ranges: Ranges) -> Zone {
   tzdata.load(ranges.zone)
-    else fail Problem.unreadable(@folder.name_of(ranges_name), "its time zone is unknown")
+    else fail Unreadable { file: @folder.name_of(ranges_name), reason: "its time zone is unknown" }
 }
 
 // Who may use the store. `init` settles that when it makes the ranges, which are never saved again.
@@ -323,24 +320,4 @@ fn Store.restore_labels(self, earlier: Labels) {
   if load<Labels>(@folder, labels_name).limit != earlier.limit {
     save(@folder, labels_name, earlier)
   }
-}
-
-fn load<T: Json + Owned>(folder: io.Folder, name: Str) -> T {
-  contents = folder.read(name)
-  body = checksums.unseal(name, contents.trim_end())
-    else fail Problem.unreadable(folder.name_of(name), "it's damaged")
-
-  decode<T>(folder, name, body)
-}
-
-// Reads a line whose checksum is right. So if this fails, it's likely from a newer version.
-pub fn decode<T: Json + Owned>(folder: io.Folder, name: Str, body: [u8]) -> T {
-  json.decode_saved<T>(body) catch e { fail Problem.unreadable(folder.name_of(name), "{e}") }
-}
-
-fn save<T: Json>(folder: io.Folder, name: Str, value: T) {
-  claim before io.Folder.save(_, path, _, _, is_durable) { path == name and is_durable }
-  claim if succeeds { io.Folder.save returned _ }
-
-  folder.save(name, "{checksums.seal(name, json.encode(value))}\n")
 }

@@ -9,6 +9,7 @@ import system
 import uuid
 import ./checksums
 import ./store { Id, Permissions }
+import ./stored_files
 import ./tally { Tally }
 import ./total { WriterFile }
 
@@ -160,7 +161,7 @@ fn Scan.read_log(edit self, folder: io.Folder, name: Str, file: io.File) {
       continue
     }
 
-    batch = store.decode<Batch>(folder, name, body)
+    batch = stored_files.decode<Batch>(folder, name, body)
     found.tally.add_all(batch.added)
     begun.add_all(batch.begun)
     ended.add_all(batch.ended)
