@@ -5,6 +5,7 @@ import ./calendar { Calendar }
 import ./events
 import ./labels { Labels }
 import ./operations { Operations }
+import ./permissions { Permissions }
 import ./recorder { RawBatch, Recorder }
 import ./store { LabelsFile, Store }
 import ./tally { Key }
@@ -24,7 +25,7 @@ type Session {
 // Records until the input ends. Returns false if it refused any line.
 pub fn run(path: Path) -> Bool {
   claim before Writer.start(_, permissions) {
-    last Store.permissions returned of_store and permissions == of_store
+    last Permissions.of_store returned of_store and permissions == of_store
   }
 
   // The total grows with every day, and a writer mustn't slow down as it does.
@@ -35,7 +36,7 @@ pub fn run(path: Path) -> Bool {
   labels = opened.load_labels()
   recorder = Recorder(opened.load_ranges())
   store_zone = opened.zone_of(recorder.ranges)
-  writer = Writer.start(opened.writers, opened.permissions())
+  writer = Writer.start(opened.writers, Permissions.of_store(opened))
   var session = Session { store: opened, labels, labels_file, writer, recorder }
   var unfinished = List<u8>()
   while io.read_stdin_chunk() is some(chunk) {

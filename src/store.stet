@@ -11,10 +11,10 @@ import ./stored_files { Unreadable, load, save }
 import ./tally { Key }
 import ./total { Total }
 
-const total_name = "total"
-const labels_name = "labels"
-const ranges_name = "ranges"
-const writers_name = "writers"
+pub const total_name = "total"
+pub const labels_name = "labels"
+pub const ranges_name = "ranges"
+pub const writers_name = "writers"
 
 pub type Problem =
   | not_a_store(folder: Text)
@@ -40,12 +40,11 @@ pub Problem is Shown {
   }
 }
 
-// Whose a file is, and the bits of its mode that say who may read, write and run it.
-pub data Permissions { user: Id, group: Id, mode: Mode }
-pub type Id = Int where 0 <= it < 0xffff_ffff
-pub type Mode = Int where 0 <= it <= 0o777
-
-pub type Store { folder: io.Folder, pub readonly writers: io.Folder, writers_stat: io.Stat }
+pub type Store {
+  pub readonly folder: io.Folder,
+  pub readonly writers: io.Folder,
+  writers_stat: io.Stat,
+}
 
 // Makes a store, or finishes one whose making was interrupted. It leaves a whole one as it is.
 pub fn create(path: Path, max_labels: Limit, ranges: Ranges) {
@@ -192,12 +191,6 @@ pub fn Store.load_ranges(self) -> Ranges { load<Ranges>(@folder, ranges_name) }
 pub fn Store.zone_of(self, ranges: Ranges) -> Zone {
   tzdata.load(ranges.zone)
     else fail Unreadable { file: @folder.name_of(ranges_name), reason: "its time zone is unknown" }
-}
-
-// Who may use the store. `init` settles that when it makes the ranges, which are never saved again.
-pub fn Store.permissions(self) -> Permissions {
-  found = file_details.metadata_of(@folder.open(ranges_name))
-  Permissions { user: found.user, group: found.group, mode: found.mode & 0o777 }
 }
 
 pub fn Store.load_labels(self) -> Labels {

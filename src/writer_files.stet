@@ -1,14 +1,13 @@
 // A writer's file has a checksummed line for each batch of events. Its writer only ever appends to
 // it, and holds an exclusive flock on it for life. The kernel drops that lock however the process
 // ends, so a file whose lock is free will never change again.
-import file_details
 import io
 import json { Json }
 import streams
 import system
 import uuid
 import ./checksums
-import ./store { Id, Permissions }
+import ./permissions { Permissions }
 import ./stored_files
 import ./tally { Tally }
 import ./total { WriterFile }
@@ -34,8 +33,8 @@ pub fn Writer.start(folder: io.Folder, permissions: Permissions) -> Writer {
 
   // Readers never find a file whose permissions were left to its writer's umask, user or group.
   claim before io.Folder.rename_new {
-    set_permissions.calls.size == io.Folder.create_new.calls.size
-      and last set_permissions(_, given) returned _
+    Permissions.give_to.calls.size == io.Folder.create_new.calls.size
+      and last Permissions.give_to(given, _) returned _
       and given == permissions
   }
 
@@ -46,46 +45,12 @@ pub fn Writer.start(folder: io.Folder, permissions: Permissions) -> Writer {
     // Starting from this mode keeps a loose umask from letting others open the draft. A strict one
     // takes bits away, which have to be back before readers look for the file.
     file = folder.create_new(draft, replacing: none, mode: permissions.mode)
-    set_permissions(file, permissions)
+    permissions.give_to(file)
 
     // Until it's locked, a fold may take the draft for abandoned, and remove it.
     file.lock(wait: 0s) catch io.Error { reason: :busy, .. } { continue }
     folder.rename_new(draft, name) catch io.Error { reason: :missing, .. } { continue }
     return Writer { name, file: io.File.of(file.into_handle(), folder.name_of(name)) }
-  }
-}
-
-fn set_permissions(file: io.File, permissions: Permissions) {
-  claim before file_details.set_metadata(_, _, mode, _, _, _, _) {
-    mode is none or mode == permissions.mode
-  }
-
-  // The owner and the group are asked for apart, so that a refusal of one doesn't lose the other.
-  claim if succeeds {
-    file_details.set_metadata(_, _, permissions.mode, _, _, _, _) returned _
-      and last file_details.metadata_of returned made
-      and (made.group == permissions.group
-        or file_details.set_metadata(_, _, none, _, _, none, permissions.group) called)
-      and (made.user == permissions.user
-        or file_details.set_metadata(_, _, none, _, _, permissions.user, none) called)
-  }
-
-  found = file_details.metadata_of(file)
-  if found.group != permissions.group {
-    give_if_allowed(file, user: none, group: permissions.group)
-  }
-
-  file_details.set_metadata(file, mode: permissions.mode)
-
-  // This comes last, since a writer may not be allowed to change a file that it has given away.
-  if found.user != permissions.user { give_if_allowed(file, user: permissions.user, group: none) }
-}
-
-// Only root may give a file to another user, or to a group that it isn't in. Even root may not if
-// its container has no such id, which is `invalid`, or if the disk has no owners.
-fn give_if_allowed(file: io.File, user: Id?, group: Id?) {
-  file_details.set_metadata(file, user: user, group: group) catch e {
-    if e.reason is not :denied | :invalid | :unsupported { fail e }
   }
 }
 
