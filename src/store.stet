@@ -10,6 +10,7 @@ import ./ranges { Ranges }
 import ./stored_files { Unreadable, load, save }
 import ./tally { Key }
 import ./total { Total }
+import ./writers_folder
 
 pub const total_name = "total"
 pub const labels_name = "labels"
@@ -18,7 +19,6 @@ pub const writers_name = "writers"
 
 pub type Problem =
   | not_a_store(folder: Text)
-  | lost_writers(folder: Text)
   | other_settings(folder: Text)
   | begun_otherwise(folder: Text)
   | limit_in_doubt(cause: io.Error)
@@ -27,10 +27,6 @@ pub Problem is Shown {
   fn text(self) -> LogLine {
     match self {
       :not_a_store(folder) => "{folder} isn't a store. To make one, run `counters init`"
-      :lost_writers(folder) => {
-        advice: LogLine = "Put it back, or make an empty folder there to go on without them"
-        "{folder} is missing, and unfolded figures may have gone with it. {advice}"
-      }
       :other_settings(folder) => "{folder} is already a store, with other settings"
       :begun_otherwise(folder) => {
         "{folder} was begun with other settings. Run `counters init` with those to finish it"
@@ -87,8 +83,9 @@ pub fn create(path: Path, max_labels: Limit, ranges: Ranges) {
 
   // The total comes first, and the writers' folder last. Once that folder is there, a missing file
   // has been lost, and an empty one in its place would hide that.
-  is_finished = has_writers(folder)
-  if is_finished { check_can_enter_writers(folder) }
+  found = writers_folder.open_if_made(folder)
+  if found is some(writers) { writers_folder.check_can_enter(writers) }
+  is_finished = found is not none
   is_new = [total_name, labels_name, ranges_name, writers_name].all(name => not folder.exists(name))
   needs_labels = not is_finished and not folder.exists(labels_name)
   needs_ranges = not is_finished and not folder.exists(ranges_name)
@@ -109,18 +106,9 @@ pub fn create(path: Path, max_labels: Limit, ranges: Ranges) {
   // A run that was killed may have left a name that isn't synced.
   folder.sync()
   if not is_finished {
-    folder.make_folders(writers_name)
-    check_can_enter_writers(folder)  // A umask can close it even to its owner.
+    // A umask can close it even to its owner.
+    writers_folder.check_can_enter(writers_folder.make(folder))
   }
-}
-
-// Fails as the other commands would if `writers` is a link, isn't a folder or is closed to this
-// user.
-fn check_can_enter_writers(folder: io.Folder) {
-  writers = folder.subfolder(writers_name)
-
-  // A folder may open and still deny every name in it. Asking for one is quicker than a listing.
-  _ = writers.exists("any") catch e { fail folder.error(writers_name, e.reason) }
 }
 
 pub fn open_to_edit(path: Path) -> Store { open(io.Folder.open_to_edit(path)) }
@@ -128,44 +116,15 @@ pub fn open_to_edit(path: Path) -> Store { open(io.Folder.open_to_edit(path)) }
 pub fn open_to_read(path: Path) -> Store { open(io.Folder.open_to_read(path)) }
 
 fn open(take folder: io.Folder) -> Store {
-  if not has_writers(folder) { fail Problem.not_a_store(folder.name) }
-  writers = folder.subfolder(writers_name)
+  writers = writers_folder.open_if_made(folder) else fail Problem.not_a_store(folder.name)
   writers_stat = writers.stat() else fail folder.error(writers_name, :missing)
   Store { folder, writers, writers_stat }
-}
-
-// Fails if the writers' folder has been lost. Only a store that had one can have been used.
-fn has_writers(folder: io.Folder) -> Bool {
-  if folder.exists(writers_name) { return true }
-  if not shows_use(folder) { return false }
-
-  // The store may have been finished, and then used, since the first look.
-  if not folder.exists(writers_name) { fail Problem.lost_writers(folder.name_of(writers_name)) }
-  true
-}
-
-// Either sign is enough, even if the other can't be read.
-fn shows_use(folder: io.Folder) -> Bool {
-  is_placed = has_places(folder) catch e {
-    if has_folded_figures(folder) { return true }
-    fail e
-  }
-
-  is_placed or has_folded_figures(folder)
-}
-
-fn has_places(folder: io.Folder) -> Bool {
-  folder.exists(labels_name) and load<Labels>(folder, labels_name).has_places()
-}
-
-fn has_folded_figures(folder: io.Folder) -> Bool {
-  folder.exists(total_name) and not load<Total>(folder, total_name).tally.amounts.is_empty()
 }
 
 // Fails if readers would no longer find the writers' folder that was opened. An open folder goes on
 // working wherever it's moved.
 pub fn Store.check_writers(self) {
-  latest = @folder.stat(writers_name) else fail Problem.lost_writers(@writers.name)
+  latest = @folder.stat(writers_name) else fail writers_folder.Lost { folder: @writers.name }
   if not latest.is_same_file(@writers_stat) { fail @folder.error(writers_name, :changed) }
 }
 

@@ -17,6 +17,10 @@ pub fn load<T: Json + Owned>(folder: io.Folder, name: Str) -> T {
   decode<T>(folder, name, body)
 }
 
+pub fn load_if_present<T: Json + Owned>(folder: io.Folder, name: Str) -> T? {
+  if folder.exists(name) { load<T>(folder, name) } else { none }
+}
+
 // Reads a line whose checksum is right. So if this fails, it's likely from a newer version.
 pub fn decode<T: Json + Owned>(folder: io.Folder, name: Str, body: [u8]) -> T {
   json.decode_saved<T>(body) catch e {
