@@ -3,6 +3,7 @@ import io
 import sockets
 import ./calendar
 import ./fold
+import ./init
 import ./labels
 import ./periods { Day, Unit, View }
 import ./ranges
@@ -49,7 +50,7 @@ claim never uses io.Folder.remove except [fold.fold_logs, writer_files.remove_ab
 claim never uses fold.fold_logs except [fold.run]
 
 claim never uses stored_files.save except [
-  store.create,
+  init.run,
   store.Store.save_total,
   store.Store.admit_in_turn,
   store.Store.set_limit_in_turn,
@@ -63,7 +64,7 @@ claim never uses io.File.add except [stored_files.save, writer_files.Writer.appe
 
 claim never uses files except [
   files.read,
-  store.create,
+  init.run,
   stored_files.save,
   writer_files.Writer.start,
   io.Folder.open_to_edit,
@@ -87,7 +88,7 @@ fn run(command: Command) -> u8 {
   match command {
     :init(folder, settings) => {
       bounds = if settings.bounds.is_empty() { ranges.default_bounds } else { settings.bounds }
-      store.create(folder.path(), settings.max_labels, ranges.Ranges(bounds, settings.zone))
+      init.run(folder.path(), settings.max_labels, ranges.Ranges(bounds, settings.zone))
       0
     }
     :record(folder) => if record.run(folder.path()) { 0 } else { exit_partial }

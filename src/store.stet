@@ -17,20 +17,12 @@ pub const labels_name = "labels"
 pub const ranges_name = "ranges"
 pub const writers_name = "writers"
 
-pub type Problem =
-  | not_a_store(folder: Text)
-  | other_settings(folder: Text)
-  | begun_otherwise(folder: Text)
-  | limit_in_doubt(cause: io.Error)
+pub type Problem = not_a_store(folder: Text) | limit_in_doubt(cause: io.Error)
 
 pub Problem is Shown {
   fn text(self) -> LogLine {
     match self {
       :not_a_store(folder) => "{folder} isn't a store. To make one, run `counters init`"
-      :other_settings(folder) => "{folder} is already a store, with other settings"
-      :begun_otherwise(folder) => {
-        "{folder} was begun with other settings. Run `counters init` with those to finish it"
-      }
       :limit_in_doubt(cause) => "{cause}. The store may have the old limit or the new"
     }
   }
@@ -40,75 +32,6 @@ pub type Store {
   pub readonly folder: io.Folder,
   pub readonly writers: io.Folder,
   writers_stat: io.Stat,
-}
-
-// Makes a store, or finishes one whose making was interrupted. It leaves a whole one as it is.
-pub fn create(path: Path, max_labels: Limit, ranges: Ranges) {
-  // It replaces no file, and puts none in place of one that a whole store has lost.
-  claim before io.Folder.save(_, name, _, _, _) {
-    io.Folder.exists(_, name) returned false and io.Folder.exists(_, "writers") returned false
-  }
-
-  // A total starts from zero only where there's no other part of a store.
-  claim before save<Total>(_, _, _) {
-    io.Folder.exists(_, "labels") returned false and io.Folder.exists(_, "ranges") returned false
-  }
-
-  // It makes the writers' folder only where nothing has that name, no label has a place and no
-  // figure has been folded.
-  claim before io.Folder.make_folders(_, _, _, _) { io.Folder.exists(_, "writers") returned false }
-
-  claim before io.Folder.make_folders(_, _, _, _) {
-    io.Folder.exists(_, "labels") returned false or any load<Labels>(_, name) returned labels {
-      name == "labels" and every step: Text, label: Text { not labels.has(step, label) }
-    }
-  }
-
-  claim before io.Folder.make_folders(_, _, _, _) {
-    io.Folder.exists(_, "total") returned false or any load<Total>(_, name) returned total {
-      name == "total" and total.tally.amounts.is_empty()
-    }
-  }
-
-  // If it fails with anything but an error from the disk, it has made nothing in the folder.
-  claim if fails and not fails io.Error(_) {
-    io.Folder.save never called and io.Folder.make_folders never called
-  }
-
-  // It succeeds only if it could open the writers' folder, as every other command has to.
-  claim if succeeds { io.Folder.subfolder(_, "writers") returned _ }
-
-  folder = io.Folder.open_or_create(path)
-  _lock = folder.lock()
-
-  // The total comes first, and the writers' folder last. Once that folder is there, a missing file
-  // has been lost, and an empty one in its place would hide that.
-  found = writers_folder.open_if_made(folder)
-  if found is some(writers) { writers_folder.check_can_enter(writers) }
-  is_finished = found is not none
-  is_new = [total_name, labels_name, ranges_name, writers_name].all(name => not folder.exists(name))
-  needs_labels = not is_finished and not folder.exists(labels_name)
-  needs_ranges = not is_finished and not folder.exists(ranges_name)
-
-  // All that's there is checked before anything is saved.
-  if not is_new { _ = load<Total>(folder, total_name) }
-  has_other_limit = not needs_labels and load<Labels>(folder, labels_name).limit != max_labels
-  has_other_ranges = not needs_ranges and load<Ranges>(folder, ranges_name) != ranges
-  if has_other_limit or has_other_ranges {
-    if is_finished { fail Problem.other_settings(folder.name) }
-    fail Problem.begun_otherwise(folder.name)
-  }
-
-  if is_new { save(folder, total_name, Total()) }
-  if needs_labels { save(folder, labels_name, Labels(max_labels)) }
-  if needs_ranges { save(folder, ranges_name, ranges) }
-
-  // A run that was killed may have left a name that isn't synced.
-  folder.sync()
-  if not is_finished {
-    // A umask can close it even to its owner.
-    writers_folder.check_can_enter(writers_folder.make(folder))
-  }
 }
 
 pub fn open_to_edit(path: Path) -> Store { open(io.Folder.open_to_edit(path)) }
