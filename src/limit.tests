@@ -1,4 +1,3 @@
-// Checks the limit command.
 import file_details
 import io
 import sim

@@ -5,6 +5,7 @@ import ./calendar
 import ./fold
 import ./init
 import ./labels
+import ./limit
 import ./periods { Day, Unit, View }
 import ./ranges
 import ./record
@@ -53,11 +54,11 @@ claim never uses stored_files.save except [
   init.run,
   store.Store.save_total,
   store.Store.admit_in_turn,
-  store.Store.set_limit_in_turn,
+  limit.set_in_turn,
 ]
 
-claim never uses store.Store.restore_labels except [store.Store.set_limit_in_turn]
-claim never uses store.Store.set_limit_in_turn except [store.Store.set_limit]
+claim never uses limit.restore_labels except [limit.set_in_turn]
+claim never uses limit.set_in_turn except [limit.run]
 claim never uses store.Store.admit_in_turn except [store.Store.admit_labels]
 claim never uses writer_files.Writer.append except [record.Session.write]
 claim never uses io.File.add except [stored_files.save, writer_files.Writer.append]
@@ -94,8 +95,8 @@ fn run(command: Command) -> u8 {
     :record(folder) => if record.run(folder.path()) { 0 } else { exit_partial }
     :report(folder, output) => print_report(folder.path(), output)
     :fold(folder) => exit_code_for(fold.run(folder.path()))
-    :limit(folder, limit) => {
-      store.open_to_edit(folder.path()).set_limit(limit)
+    :limit(folder, max_labels) => {
+      limit.run(folder.path(), max_labels)
       0
     }
   }

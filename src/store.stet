@@ -5,7 +5,7 @@ import io
 import tzdata
 import unix { Metadata }
 import zone { Zone }
-import ./labels { Labels, Limit }
+import ./labels { Labels }
 import ./ranges { Ranges }
 import ./stored_files { Unreadable, load, save }
 import ./tally { Key }
@@ -17,15 +17,10 @@ pub const labels_name = "labels"
 pub const ranges_name = "ranges"
 pub const writers_name = "writers"
 
-pub type Problem = not_a_store(folder: Text) | limit_in_doubt(cause: io.Error)
+pub data NotAStore { folder: Text }
 
-pub Problem is Shown {
-  fn text(self) -> LogLine {
-    match self {
-      :not_a_store(folder) => "{folder} isn't a store. To make one, run `counters init`"
-      :limit_in_doubt(cause) => "{cause}. The store may have the old limit or the new"
-    }
-  }
+pub NotAStore is Shown {
+  fn text(self) -> LogLine { "{@folder} isn't a store. To make one, run `counters init`" }
 }
 
 pub type Store {
@@ -39,7 +34,7 @@ pub fn open_to_edit(path: Path) -> Store { open(io.Folder.open_to_edit(path)) }
 pub fn open_to_read(path: Path) -> Store { open(io.Folder.open_to_read(path)) }
 
 fn open(take folder: io.Folder) -> Store {
-  writers = writers_folder.open_if_made(folder) else fail Problem.not_a_store(folder.name)
+  writers = writers_folder.open_if_made(folder) else fail NotAStore { folder: folder.name }
   writers_stat = writers.stat() else fail folder.error(writers_name, :missing)
   Store { folder, writers, writers_stat }
 }
@@ -150,49 +145,4 @@ fn Store.admit_in_turn(self, keys: [Key], _turn: io.Lock) -> Labels {
   labels = loaded.admitting(keys)
   save(@folder, labels_name, labels)
   labels
-}
-
-// Sets how many labels each step may show. It takes its turn with the writers that give places.
-pub fn Store.set_limit(self, limit: Limit) {
-  claim before Store.set_limit_in_turn(_, passed, turn) {
-    passed == limit and any io.Folder.lock(folder, _, is_shared) returned lock {
-      identical(lock, turn) and identical(folder, @folder) and not is_shared
-    }
-  }
-
-  claim if succeeds { Store.set_limit_in_turn returned _ }
-
-  @set_limit_in_turn(limit, @folder.lock())
-}
-
-fn Store.set_limit_in_turn(self, limit: Limit, _turn: io.Lock) {
-  // No label gains or loses a place, no step is left over its limit, and no other file is saved.
-  claim before save<Labels>(_, name, saved) {
-    name == "labels"
-      and last Store.load_labels returned loaded
-      and identical(saved.by_step, loaded.by_step)
-      and (saved.limit == limit or saved.limit == loaded.limit)
-      and every _, names in loaded.by_step { names.size <= saved.limit }
-  }
-
-  claim save<Labels>.calls.size == save.calls.size
-
-  // Success means that the new limit is on the disk.
-  claim if succeeds {
-    last save<Labels>(_, _, saved) returned _ and saved.limit == limit
-  }
-
-  loaded = @load_labels()
-  labels = loaded.with_limit(limit)
-  save(@folder, labels_name, labels) catch e {
-    // A save can fail at its last sync, when the new file already has the name.
-    @restore_labels(loaded) catch _ { fail Problem.limit_in_doubt(e) }
-    fail e
-  }
-}
-
-fn Store.restore_labels(self, earlier: Labels) {
-  if load<Labels>(@folder, labels_name).limit != earlier.limit {
-    save(@folder, labels_name, earlier)
-  }
 }
