@@ -56,12 +56,17 @@ pub spec fn Labels.keeps_places_of(self, earlier: Labels) -> Bool {
   }
 }
 
+pub fn Labels.lacks_place_for(self, key: Key) -> Bool {
+  claim result == not @shows(key)
+
+  key.label is :named(name) and not @has(key.step, name)
+}
+
 // Returns true if the key's label has no place yet, but could get one.
 pub fn Labels.has_room_for(self, key: Key) -> Bool {
   claim result == (not @shows(key) and not @is_full(key.step))
 
-  :named(name) = key.label else return false
-  not @has(key.step, name) and (@by_step.get(key.step)?.size else 0) < @limit
+  @lacks_place_for(key) and (@by_step.get(key.step)?.size else 0) < @limit
 }
 
 pub fn Labels.has_room_for_any(self, keys: [Key]) -> Bool { keys.any(key => @has_room_for(key)) }
@@ -147,8 +152,7 @@ pub fn Labels.regroup(self, tally: Tally) -> Tally {
     }
 
     (key, amount) = (entry.key, entry.value)
-    has_place = key.label is :named(name) and @has(key.step, name)
-    grouped.add(if has_place { key } else { Key { ..key, label: :overflow } }, amount)
+    grouped.add(if @lacks_place_for(key) { Key { ..key, label: :overflow } } else { key }, amount)
   }
 
   grouped

@@ -162,7 +162,7 @@ fn Session.write(edit self, batch: RawBatch) {
 fn Session.find_places(edit self, keys: [Key]) {
   claim before Store.open_labels(_) { Store.load_labels never called }
 
-  if not keys.any(key => key.label is :named(name) and not @labels.has(key.step, name)) { return }
+  if not keys.any(key => @labels.lacks_place_for(key)) { return }
 
   // The limit may have been raised, or the file damaged. Finding that out takes no lock, so a step
   // that's still full doesn't make its writer wait.
