@@ -7,6 +7,7 @@ import ./init
 import ./labels
 import ./limit
 import ./periods { Day, Unit, View }
+import ./places
 import ./ranges
 import ./record
 import ./recorder
@@ -53,13 +54,14 @@ claim never uses fold.fold_logs except [fold.run]
 claim never uses stored_files.save except [
   init.run,
   store.Store.save_total,
-  store.Store.admit_in_turn,
+  places.admit_in_turn,
   limit.set_in_turn,
 ]
 
 claim never uses limit.restore_labels except [limit.set_in_turn]
 claim never uses limit.set_in_turn except [limit.run]
-claim never uses store.Store.admit_in_turn except [store.Store.admit_labels]
+claim never uses places.admit_in_turn except [places.admit]
+claim never uses places.admit except [places.KnownLabels.find_places]
 claim never uses writer_files.Writer.append except [record.Session.write]
 claim never uses io.File.add except [stored_files.save, writer_files.Writer.append]
 

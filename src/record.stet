@@ -3,18 +3,16 @@ import io
 import system
 import ./calendar { Calendar }
 import ./events
-import ./labels { Labels }
 import ./operations { Operations }
 import ./permissions { Permissions }
+import ./places { KnownLabels }
 import ./recorder { RawBatch, Recorder }
-import ./store { LabelsFile, Store }
-import ./tally { Key }
+import ./store { Store }
 import ./writer_files { Batch, Writer }
 
 type Session {
   store: Store,
-  labels: Labels,           // These may lack the newest places, and have an older limit.
-  labels_file: LabelsFile,  // It was opened before they were loaded.
+  known: KnownLabels,
   writer: Writer,
   recorder: Recorder,
   operations: Operations = Operations(),
@@ -32,12 +30,11 @@ pub fn run(path: Path) -> Bool {
   claim never uses Store.load_total
 
   opened = store.open_to_edit(path)
-  labels_file = opened.open_labels()
-  labels = opened.load_labels()
+  known = KnownLabels.load(opened)
   recorder = Recorder(opened.load_ranges())
   store_zone = opened.zone_of(recorder.ranges)
   writer = Writer.start(opened.writers, Permissions.of_store(opened))
-  var session = Session { store: opened, labels, labels_file, writer, recorder }
+  var session = Session { store: opened, known, writer, recorder }
   var unfinished = List<u8>()
   while io.read_stdin_chunk() is some(chunk) {
     (lines, rest) = chunk.cut_last('\n')
@@ -113,8 +110,8 @@ fn Session.write(edit self, batch: RawBatch) {
   claim Writer.append.calls.size <= 1
   claim if succeeds {
     last Writer.append(_, written) returned _
-      and @labels.is_grouping(batch.added, written.added)
-      and @labels.is_grouping(batch.begun, written.begun)
+      and @known.labels.is_grouping(batch.added, written.added)
+      and @known.labels.is_grouping(batch.begun, written.begun)
       and last Operations.end(_, ends, _) returned grouped
       and identical(ends, batch.ended)
       and identical(written.ended, grouped)
@@ -129,49 +126,25 @@ fn Session.write(edit self, batch: RawBatch) {
     last Operations.begin(_, begun) returned _ and identical(begun, written.begun)
   }
 
-  // A label that arrived is sent to overflow only if its step is full.
-  claim if succeeds {
-    every key in batch.arrivals { @labels.shows(key) or @labels.is_full(key.step) }
+  // The labels are those that were found for the arrivals, in order, before anything was written.
+  claim before KnownLabels.find_places(known, _, keys) {
+    identical(known, old @known)
+      and keys == batch.arrivals
+      and KnownLabels.find_places never called
+      and Writer.append never called
   }
 
-  // The places are asked for in order of arrival, and are saved before anything is written under
-  // them.
-  claim before Store.admit_labels(_, keys) { keys == batch.arrivals and Writer.append never called }
-  claim identical(@labels, old @labels)
-    or (last Store.admit_labels returned latest and identical(@labels, latest))
-    or any Store.load_labels returned loaded { identical(@labels, loaded) }
-
-  // Old labels never send a line to overflow, unless they've just been found to be the latest.
   claim if succeeds {
-    (every key in batch.arrivals { (old @labels).shows(key) })
-      or (last Store.is_latest_labels returned true and identical(@labels, old @labels))
-      or (last Store.load_labels returned loaded and identical(@labels, loaded))
-      or (last Store.admit_labels returned latest and identical(@labels, latest))
+    any KnownLabels.find_places(known, _, _) returned _ { identical(@known, known) }
   }
 
   @store.check_writers()
-  @find_places(batch.arrivals)
-  begun = @labels.regroup(batch.begun)
+  @known.find_places(@store, batch.arrivals)
+  begun = @known.labels.regroup(batch.begun)
   @operations.begin(begun)
   ended = @operations.end(batch.ended, @recorder)
-  @writer.append(Batch { added: @labels.regroup(batch.added), begun, ended })
+  @writer.append(Batch { added: @known.labels.regroup(batch.added), begun, ended })
   @writer.check_is_in(@store.writers)
-}
-
-// Brings the labels up to date, as far as these keys need, and takes the places that are free.
-fn Session.find_places(edit self, keys: [Key]) {
-  claim before Store.open_labels(_) { Store.load_labels never called }
-
-  if not keys.any(key => @labels.lacks_place_for(key)) { return }
-
-  // The limit may have been raised, or the file damaged. Finding that out takes no lock, so a step
-  // that's still full doesn't make its writer wait.
-  if not @labels.has_room_for_any(keys) and not @store.is_latest_labels(@labels_file) {
-    @labels_file = @store.open_labels()
-    @labels = @store.load_labels()
-  }
-
-  if @labels.has_room_for_any(keys) { @labels = @store.admit_labels(keys) }
 }
 
 fn Session.refuse(edit self, problem: events.Problem) {
