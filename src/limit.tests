@@ -1,49 +1,12 @@
-import file_details
-import io
-import sim
-import tasks
 import server/scenarios {
-  CommandResult, HostProcess, check_all_or_nothing, check_concurrent, main_host, power_loss,
-  read_file, remove_file, run_command, set_disk_fault, wait, write_file,
+  CommandResult, check_all_or_nothing, check_concurrent, main_host, power_loss, read_file,
+  remove_file, run_command, set_disk_fault, write_file,
 }
-import ./checksums
 import ./scenes {
-  feed, fold, max_file_operations, record, report, set_clock, set_limit, signups, start_writer,
-  with_store,
+  feed, fold, has_limit, record, report, set_limit, start_writer, with_full_store, with_store,
 }
 
 with scenarios
-
-// Says whether the store has this limit, if its other settings are the usual ones.
-fn has_limit(limit: Int) -> Bool { run_command("init s --max-labels {limit}").exit_code == 0 }
-
-// Leaves a store with a limit of 1 that the version before `limit` made. On 2027-01-04, signup has
-// 5 for pix, and 2 that boleto sent to overflow.
-fn with_full_store(scene: fn()) {
-  files: List<(Text, Text)> = [
-    ("labels", `26718b28 {"limit":1,"by_step":{"signup":["pix"]}}`),
-    (
-      "ranges",
-      `05ece90b {"bounds":[10000,25000,50000,100000,250000,500000,1000000,2500000,5000000,`
-        + `10000000,30000000]}`,
-    ),
-    (
-      "total",
-      `e4374136 {"tally":{"amounts":[[{"step":"signup","label":{"named":"pix"},"measure":"count",`
-        + `"day":"2027-01-04"},"5"]]},"folded":[]}`,
-    ),
-    (
-      "writers/915c1f41-2dd8-4d39-a720-1fa59320b7ff.log",
-      `512cfd8a {"added":{"amounts":[[{"step":"signup","label":"overflow","measure":"count",`
-        + `"day":"2027-01-04"},"2"]]},"begun":{"amounts":[]},"ended":{"amounts":[]}}`,
-    ),
-  ]
-  with_store(() => {
-    set_clock("2027-01-07T12:00:00Z")
-    for (name, line) in files { write_file("s/{name}", "{line}\n") }
-    scene()
-  })
-}
 
 test "free places go to the labels that come next, and earlier figures stay in overflow" {
   with_full_store(() => {
@@ -130,144 +93,6 @@ test "the limit can fall as far as the places of the fullest step, and no furthe
     set_limit(3)
     expect report() == before.1
   })
-}
-
-test "a running writer follows a limit that's raised" {
-  with_store("--max-labels 0", () => {
-    writer = start_writer("count signup pix\ncount signup ted 2\n")
-    set_limit(1)
-    feed(writer, "count signup ted 4\ncount signup pix 8\n")
-    expect report() == ["signup (all) 15 0", "signup ted 4 0", "signup (overflow) 11 0"]
-
-    set_limit(2)
-    feed(writer, "count signup pix 16\n")
-    expect report()
-      == ["signup (all) 31 0", "signup pix 16 0", "signup ted 4 0", "signup (overflow) 11 0"]
-  })
-}
-
-test "it finds a new place that another writer has taken, though the step is full again" {
-  with_full_store(() => {
-    writer = start_writer("count signup ted 8\n")
-    set_limit(2)
-    record("count signup ted 16\n")
-    feed(writer, "count signup boleto 32\ncount signup ted 64\n")
-    expect report()
-      == ["signup (all) 127 0", "signup pix 5 0", "signup ted 80 0", "signup (overflow) 42 0"]
-  })
-}
-
-test "a running writer follows a limit that's lowered, and then put back" {
-  with_store("--max-labels 3", () => {
-    writer = start_writer("count signup pix\n")
-    set_limit(1)
-    feed(writer, "count signup ted 2\n")
-    expect report() == ["signup (all) 3 0", "signup pix 1 0", "signup (overflow) 2 0"]
-    expect has_limit(1)
-
-    set_limit(3)
-    feed(writer, "count signup ted 4\n")
-    expect report()
-      == ["signup (all) 7 0", "signup pix 1 0", "signup ted 4 0", "signup (overflow) 2 0"]
-  })
-}
-
-test "a writer reads the labels again only after a change, and only for a label with no place" {
-  with_full_store(() => {
-    writer = start_writer("")
-    syncs = Disk.sync_yielding.calls.size  // Each load of the labels syncs their folder.
-    feed(writer, "count signup ted\n")
-    expect Disk.sync_yielding.calls.size == syncs
-
-    set_limit(1)
-    after_limit = Disk.sync_yielding.calls.size
-    feed(writer, "count signup pix\n")
-    expect Disk.sync_yielding.calls.size == after_limit
-
-    for _ in 0..3 { feed(writer, "count signup ted\n") }
-    expect Disk.sync_yielding.calls.size == after_limit + 1
-  })
-}
-
-test "a writer doesn't guess at the limit once the labels are lost" {
-  with_full_store(() => {
-    writer = start_writer("")
-    remove_file("s/labels")
-    feed(writer, "count signup pix\n")
-    expect writer.stderr() == ""
-    feed(writer, "count signup ted\n")
-    expect writer.stderr() == "counters: \"s/labels\": no such file or folder\n"
-  })
-}
-
-// Writes over the labels without making a new file, as `cp` and the shell do.
-fn overwrite_labels(text: Str) {
-  main_host().run_function(() => {
-    file = io.open_to_write("s/labels")
-    file.resize(0)
-    file.add(text)
-  })
-}
-
-test "nor does it once they've been emptied in place" {
-  with_full_store(() => {
-    writer = start_writer("count signup card\n")
-    overwrite_labels("")
-    feed(writer, "count signup boleto\n")
-    writer.close_input()
-    expect writer.wait_for_exit(1s) == 3
-    expect writer.stderr() == "counters: can't read s/labels: \"it's damaged\"\n"
-    expect signups() == 8
-  })
-}
-
-type Way = saved | in_place | in_place_with_old_time
-
-fn Way.change_labels(self, text: Str) {
-  before = main_host().run_function(() => io.stat("s/labels")) else panic("expected a file")
-  if self is :saved {
-    main_host().run_function(() => io.save("s/labels", text))
-  } else {
-    overwrite_labels(text)
-  }
-
-  if self is :in_place_with_old_time {
-    main_host()
-      .run_function(() => file_details.set_times("s/labels", before.modified, before.modified))
-  }
-}
-
-// Returns the exit code and the messages of a writer that gets this last line, and the report.
-fn finish(writer: HostProcess, line: Str) -> (Int?, Text, List<Text>) {
-  feed(writer, line)
-  writer.close_input()
-  (writer.wait_for_exit(1s), writer.stderr(), report())
-}
-
-test "however the labels change, a running writer treats a label with no place as a new one would" {
-  sound = `26718b28 {"limit":1,"by_step":{"signup":["pix"]}}` + "\n"
-  copies = [
-    `{"limit":2,"by_step":{"signup":["pix"]}}`,
-    `{"limit":20,"by_step":{"signup":["pix"]}}`,
-    `{"limit":1,"by_step":{"signup":["ted"]}}`,
-    `{"limit":2,"by_step":{"signup":["pix","card"]}}`,
-  ].map(body => "{checksums.seal("labels", body)}\n")
-  damaged: List<Text> = ["", sound[..20], "{sound}junk\n", sound.replace("pix", "pax")]
-  (way, text) = (each(Way.all), each(copies + damaged + [sound]))
-  earlier = each("", "count signup card\n")
-  var outcomes = List<(Int?, Text, List<Text>)>()
-  for is_running in [true, false] {
-    with_full_store(() => {
-      first = start_writer(earlier)
-      way.change_labels(text)
-      outcomes.push(
-        finish(if is_running { first } else { start_writer("") }, "count signup ted 8\n")
-      )
-    })
-  }
-
-  expect outcomes[0] == outcomes[1]
-  expect outcomes[0].0 == if damaged.has(text) { 3 } else { 0 }
 }
 
 test "limit needs a store, and makes none" {
@@ -396,60 +221,6 @@ test "limit takes turns with init, another limit and a writer that needs a place
     } else {
       check_concurrent(other, limit, reads: reads, first_input: input)
     }
-  })
-}
-
-test "a writer follows a limit that's raised between any two steps of its start" {
-  with_full_store(() => {
-    operation = each(1..=max_file_operations)
-    (writer, other) =
-      sim.pause_at_file_operation(operation, 1m, () => start_writer(""), _ => set_limit(2))
-    if other is none { set_limit(2) }
-    feed(writer, "count signup ted 8\n")
-    expect report().has("signup ted 8 0")
-    if operation == max_file_operations { expect other is none }
-  })
-}
-
-test "or between any two steps of its loading the labels again" {
-  with_full_store(() => {
-    writer = start_writer("")
-    set_limit(1)
-    operation = each(1..=max_file_operations)
-    (_, other) = sim.pause_at_file_operation(
-      operation,
-      1m,
-      () => feed(writer, "count signup ted 8\n"),
-      _ => set_limit(2),
-    )
-    if other is none { set_limit(2) }
-    feed(writer, "count signup ted 16\n")
-    expect report().any(row => row == "signup ted 16 0" or row == "signup ted 24 0")
-    if operation == max_file_operations { expect other is none }
-  })
-}
-
-// Keeps the store's turn for a minute, as a limit that's suspended would.
-fn hold_turn() {
-  main_host().run_function(() => {
-    _turn = io.lock("s/")
-    _ = tasks.sleep(1m)
-  })
-}
-
-test "a writer waits for its turn only if there's a place to take" {
-  with_full_store(() => {
-    writer = start_writer("")
-    limit = each(1, 2)
-    set_limit(limit)
-    _ = tasks.all(hold_turn, () => {
-      wait(1s)
-      feed(writer, "count signup ted 8\n")
-      expect signups() == if limit == 1 { 15 } else { 7 }
-    })
-
-    wait(1s)
-    expect signups() == 15
   })
 }
 

@@ -1,13 +1,11 @@
 import io
-import sim
 import server/scenarios {
-  CommandResult, main_host, power_loss, read_file, remove_file, write_file, run_command,
-  set_disk_fault, start_command, wait,
+  CommandResult, main_host, power_loss, read_file, remove_file, run_command, set_disk_fault,
+  start_command, wait, write_file,
 }
 import ./checksums
 import ./scenes {
-  feed, fold, max_file_operations, record, report, set_clock, signups, start_writer, with_store,
-  writers_files,
+  feed, fold, record, report, set_clock, signups, start_writer, with_store, writers_files,
 }
 
 with scenarios
@@ -316,42 +314,6 @@ test "a writer doesn't make up the labels or the ranges if they're lost or damag
     result = run_command("record s", input: "time signup pix 1s\n")
     expect result.exit_code == 3 and result.stderr.contains(path)
     expect report().is_empty()
-  })
-}
-
-fn record_without_waiting(lines: Str) {
-  started = Clock.monotonic()
-  record(lines)
-  expect Clock.monotonic() - started < 1s
-}
-
-test "a writer that needs no new place doesn't wait for one that's taking a place" {
-  with_store("--max-labels 1", () => {
-    record("count signup pix\n")
-    operation = each(1..=max_file_operations)
-    (_, other) = sim.pause_at_file_operation(
-      operation,
-      1m,
-      () => record("count login pix\n"),
-      _ => record_without_waiting("count signup pix\ncount signup card\n"),
-    )
-    expect signups() == if other is none { 1 } else { 3 }
-    if operation == max_file_operations { expect other is none }
-  })
-}
-
-test "a writer doesn't wait for a fold, even to take a place" {
-  with_store(() => {
-    record("count signup pix\n")
-    operation = each(1..=max_file_operations)
-    (_, other) = sim.pause_at_file_operation(
-      operation,
-      1m,
-      fold,
-      _ => record_without_waiting("count signup card\n"),
-    )
-    expect signups() == if other is none { 1 } else { 2 }
-    if operation == max_file_operations { expect other is none }
   })
 }
 

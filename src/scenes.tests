@@ -42,6 +42,34 @@ pub fn with_older_store(scene: fn()) {
   })
 }
 
+// Leaves a store with a limit of 1 that the version before `limit` made. On 2027-01-04, signup has
+// 5 for pix, and 2 that boleto sent to overflow.
+pub fn with_full_store(scene: fn()) {
+  files: List<(Text, Text)> = [
+    ("labels", `26718b28 {"limit":1,"by_step":{"signup":["pix"]}}`),
+    (
+      "ranges",
+      `05ece90b {"bounds":[10000,25000,50000,100000,250000,500000,1000000,2500000,5000000,`
+        + `10000000,30000000]}`,
+    ),
+    (
+      "total",
+      `e4374136 {"tally":{"amounts":[[{"step":"signup","label":{"named":"pix"},"measure":"count",`
+        + `"day":"2027-01-04"},"5"]]},"folded":[]}`,
+    ),
+    (
+      "writers/915c1f41-2dd8-4d39-a720-1fa59320b7ff.log",
+      `512cfd8a {"added":{"amounts":[[{"step":"signup","label":"overflow","measure":"count",`
+        + `"day":"2027-01-04"},"2"]]},"begun":{"amounts":[]},"ended":{"amounts":[]}}`,
+    ),
+  ]
+  with_store(() => {
+    set_clock("2027-01-07T12:00:00Z")
+    for (name, line) in files { write_file("s/{name}", "{line}\n") }
+    scene()
+  })
+}
+
 // Sets the machine's clock to an RFC 3339 time, or just after, since it moves in whole
 // milliseconds.
 pub fn set_clock(to: Str) {
@@ -55,6 +83,9 @@ pub fn record(lines: Str) {
 }
 
 pub fn set_limit(limit: Int) { expect run_command("limit s {limit}") == CommandResult {} }
+
+// Says whether the store has this limit, if its other settings are the usual ones.
+pub fn has_limit(limit: Int) -> Bool { run_command("init s --max-labels {limit}").exit_code == 0 }
 
 pub fn fold() { expect run_command("fold s") == CommandResult {} }
 
