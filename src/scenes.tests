@@ -105,6 +105,11 @@ pub fn writers_files() -> List<Text> { main_host().run_function(() => io.list_na
 
 pub fn move(from: Path, to: Path) { main_host().run_function(() => io.rename(from, to)) }
 
+// Removes these parts of the store.
+pub fn lose(names: [Str]) {
+  for name in names { main_host().run_function(() => io.remove("s/{name}")) }
+}
+
 // Returns the name of everything in the folder s, and each file's text.
 pub fn store_contents() -> List<(Text, Text?)> {
   main_host().run_function(() => io.walk("s", _ => true)).map(entry => {
