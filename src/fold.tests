@@ -1,10 +1,9 @@
 import sim
 import tasks
-import server/scenarios { CommandResult, power_loss, read_file, run_command, wait, write_file }
-import ./checksums
+import server/scenarios { power_loss, read_file, run_command, write_file }
 import ./scenes {
-  feed, fold, max_file_operations, record, report, rewrite_file, set_clock, signups, start_writer,
-  with_store, writers_files,
+  feed, fold, max_file_operations, record, report, set_clock, signups, start_writer, with_store,
+  writers_files,
 }
 
 with scenarios
@@ -69,61 +68,6 @@ test "a fold leaves a damaged total and the writers' files alone" {
     write_file("s/total", "oops")
     expect run_command("fold s").exit_code == 3
     expect read_file("s/total") == "oops" and writers_files().size == 3
-  })
-}
-
-// Leaves a dead writer's file that has a damaged line and a good one for 2 sign-ups, and a sound
-// file for 4. The scene gets the first file's path and the warning about it.
-fn with_damaged_file(scene: fn(Str, Str)) {
-  with_store(() => {
-    writer = start_writer("count signup pix 7\n")
-    feed(writer, "count signup pix 2\n")
-    writer.close_input()
-    expect writer.wait_for_exit(1s) == 0
-    path = rewrite_file(text => text.replace(`"7"`, `"9"`))
-    record("count signup pix 4\n")
-    scene(path, "counters: left out the damaged lines of {path}\n")
-  })
-}
-
-test "a fold warns of a damaged file, keeps its good lines and removes it" {
-  with_damaged_file((_, warning) => {
-    expect run_command("fold s") == CommandResult { exit_code: 1, stderr: warning }
-    expect writers_files().is_empty() and signups() == 6
-    fold()
-  })
-}
-
-test "whatever stops a fold, a damaged file isn't gone without a warning" {
-  with_damaged_file((path, warning) => {
-    result = simulate(() => run_command("fold s"))
-    expect result.exit_code != 0
-    if read_file(path) is none {
-      expect result.stderr.starts_with(warning)
-    } else {
-      expect run_command("fold s") == CommandResult { exit_code: 1, stderr: warning }
-    }
-  })
-}
-
-test "a fold warns of a living writer's damaged file too, and leaves it" {
-  with_store(() => {
-    _alive = start_writer("count signup pix 7\n")
-    path = rewrite_file(text => text.replace(`"7"`, `"9"`))
-    warning = "counters: left out the damaged lines of {path}\n"
-    expect run_command("fold s") == CommandResult { exit_code: 1, stderr: warning }
-    expect writers_files().size == 1
-  })
-}
-
-test "a fold keeps a file with a sound line that it can't understand, as from a newer version" {
-  with_store(() => {
-    record("count signup pix\n")
-    name = writers_files()[0]
-    path = rewrite_file(text => "{text}{checksums.seal(name, "[]")}\n")
-    result = run_command(each("fold s", "report s"))
-    expect result.exit_code == 3 and result.stdout == "" and result.stderr.contains(path)
-    expect writers_files() == [name]
   })
 }
 

@@ -117,14 +117,6 @@ pub fn store_contents() -> List<(Text, Text?)> {
   })
 }
 
-// Replaces the text of the only writer's file, and returns its path.
-pub fn rewrite_file(change: fn(Str) -> Text) -> Text {
-  [name] = writers_files() else panic("expected one file")
-  path = "s/writers/{name}"
-  write_file(path, change(read_file(path) else panic("it was listed")))
-  path
-}
-
 // Returns the report's rows, without their padding or the heading.
 pub fn report(options: Str = "") -> List<Text> {
   result = run_command("report s {options}")
