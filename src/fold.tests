@@ -2,8 +2,8 @@ import sim
 import tasks
 import server/scenarios { power_loss, read_file, run_command, write_file }
 import ./scenes {
-  feed, fold, max_file_operations, record, report, set_clock, signups, start_writer, with_store,
-  writers_files,
+  feed, fold, has_sync_failed, max_file_operations, record, report, rows_of, set_clock, signups,
+  signups_in, start_writer, with_store, writers_files,
 }
 
 with scenarios
@@ -92,6 +92,20 @@ test "nor do two such folds in a row" {
     })
 
     expect report() == before and report("--by day") == by_day
+  })
+}
+
+test "whatever stops a fold of a dead writer's unsynced file, no later report is lower" {
+  with_store(() => {
+    start_writer("count signup pix\n").signal(:kill)
+    start_writer("count signup pix 2\n").signal(:kill)
+    reports =
+      simulate(() => ["fold s", "report s", "fold s", "report s"].map(line => run_command(line)))
+
+    shown = [reports[1], reports[3], run_command("report s")].filter(report => report.stdout != "")
+    counts = shown.map(report => signups_in(rows_of(report.stdout)))
+    expect counts.all(count => count <= 3)
+    expect counts.is_sorted() or (has_sync_failed() and reports.any(run => run.exit_code == 3))
   })
 }
 

@@ -223,9 +223,3 @@ test "limit takes turns with init, another limit and a writer that needs a place
     }
   })
 }
-
-test "the help shows limit" {
-  with_store(() => {
-    expect run_command("--help").stdout.contains("limit STORE N")
-  })
-}

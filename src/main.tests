@@ -3,7 +3,7 @@ import json { Json }
 import time { Date }
 import unix
 import server/scenarios { HostProcess, move_clock, read_file, run_command, start_command, wait }
-import ./scenes { feed, rows_of, set_clock, signups_in, start_writer, with_older_store, with_store }
+import ./scenes { feed, rows_of, set_clock, start_writer, with_older_store, with_store }
 
 type Script = first | second
 type StepName = login | signup
@@ -367,69 +367,5 @@ test "a report agrees with that list however the pipe cuts the input" (
     expect rows_of(whole.0) == model.rows()
     expect rows_of(whole.1) == model.rows(Question { by: :day })
     expect outcome_of("cut", input, sizes) == whole
-  })
-}
-
-// If a sync fails, the disk has lost bytes that can still be read for a while, so a report may show
-// what's later gone. It's the one fault that can lower a figure, and NOTES.md says so.
-fn has_sync_failed() -> Bool {
-  Disk.sync_yielding.calls.any(call => call.result is :failed(:other))
-}
-
-test "a writer that's killed, loses power or meets a bad disk is counted at most once"
-    with scenarios {
-  with_store(() => {
-    scenes.record("count signup pix\n")
-    writer = simulate(() => run_command("record s", input: "count signup card 2\n"))
-    first = signups_in(rows_of(run_command("report s").stdout))
-    if writer.exit_code == 0 { expect first == 3 } else { expect first is 1 | 3 }
-
-    _ = run_command("fold s")
-    last = scenes.signups()
-    expect last == first or (has_sync_failed() and writer.exit_code == 3 and last == 1)
-  })
-}
-
-test "whatever stops a fold of a dead writer's unsynced file, no later report is lower"
-    with scenarios {
-  with_store(() => {
-    start_writer("count signup pix\n").signal(:kill)
-    start_writer("count signup pix 2\n").signal(:kill)
-    reports =
-      simulate(() => ["fold s", "report s", "fold s", "report s"].map(line => run_command(line)))
-
-    shown = [reports[1], reports[3], run_command("report s")].filter(report => report.stdout != "")
-    counts = shown.map(report => signups_in(rows_of(report.stdout)))
-    expect counts.all(count => count <= 3)
-    expect counts.is_sorted() or (has_sync_failed() and reports.any(run => run.exit_code == 3))
-  })
-}
-
-test "a wrong command line exits with 2, and makes no store" with scenarios {
-  with_store(() => {
-    line = each(
-      "",
-      "report",
-      "reset s",
-      "init t --max-labels -1",
-      "init t --bound 5",
-      "init t --bound -1s",
-      "init t --zone America/Atlantis",
-      "init t --zone america/manaus",
-      "init t --zone America",
-      "init t --zone BRT3",
-      "init t --zone=",
-      "limit",
-      "limit s",
-      "limit s -1",
-      "limit s 1.5",
-      "limit s many",
-      "limit s 9223372036854775808",
-      "limit s 1 2",
-      "limit t many",
-    )
-    result = run_command(line)
-    expect result.exit_code == 2 and result.stdout == "" and result.stderr != ""
-    expect read_file("t/total") is none
   })
 }

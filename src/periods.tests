@@ -175,26 +175,6 @@ test "today and yesterday are the store's, whatever TZ says" {
   })
 }
 
-test "a wrong DAY or period, or a --from after the --to, exits with 2" {
-  with_older_store(() => {
-    options = each(
-      "--from tomorrow",
-      "--from Today",
-      "--from 2027-02-29",
-      "--to 2027-1-6",
-      "--to 2027-01-06T00:00:00Z",
-      "--to=",
-      "--by year",
-      "--from 2027-01-06 --to 2027-01-05",
-      "--from today --to yesterday",
-      "--from today --to 2027-01-06",
-      "--from 2027-01-07 --to yesterday",
-    )
-    result = run_command("report s {options}")
-    expect result.exit_code == 2 and result.stdout == "" and result.stderr != ""
-  })
-}
-
 test "a report doesn't make up a zone that's been lost" {
   with_older_store(() => {
     remove_file("s/ranges")

@@ -5,7 +5,8 @@ import server/scenarios {
 }
 import ./checksums
 import ./scenes {
-  feed, fold, record, report, set_clock, signups, start_writer, with_store, writers_files,
+  feed, fold, has_sync_failed, record, report, rows_of, set_clock, signups, signups_in,
+  start_writer, with_store, writers_files,
 }
 
 with scenarios
@@ -304,6 +305,19 @@ test "a power cut keeps the good lines of a writer that refused a wrong one" {
     expect run_command("record s", input: "nonsense\ncount signup pix\n").exit_code == 1
     power_loss()
     expect signups() == 1
+  })
+}
+
+test "a writer that's killed, loses power or meets a bad disk is counted at most once" {
+  with_store(() => {
+    record("count signup pix\n")
+    writer = simulate(() => run_command("record s", input: "count signup card 2\n"))
+    first = signups_in(rows_of(run_command("report s").stdout))
+    if writer.exit_code == 0 { expect first == 3 } else { expect first is 1 | 3 }
+
+    _ = run_command("fold s")
+    last = signups()
+    expect last == first or (has_sync_failed() and writer.exit_code == 3 and last == 1)
   })
 }
 

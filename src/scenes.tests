@@ -135,3 +135,9 @@ pub fn signups_in(rows: [Text]) -> Int {
   row = rows.first_where(row => row.starts_with("signup (all) ")) else return 0
   row.words().get(2)?.to_int() else panic("the third column is the count")
 }
+
+// If a sync fails, the disk has lost bytes that can still be read for a while, so a report may show
+// what's later gone. It's the one fault that can lower a figure, and NOTES.md says so.
+pub fn has_sync_failed() -> Bool {
+  Disk.sync_yielding.calls.any(call => call.result is :failed(:other))
+}
