@@ -60,7 +60,7 @@ test "a name has at most 200 bytes, in a line of any kind" {
   expect parse_today("{verb} signup {name} {operand}") fails Problem.long_name
 }
 
-test "other lines are refused" {
+test "a line in no known form, or that isn't UTF-8, is refused" {
   line = each(
     "count",
     "count signup",
@@ -85,7 +85,7 @@ test "a count or a duration may say when it was" {
   expect parse_today("at 2027-01-05T02:30:00Z time signup pix 2s") == pix(:time(2s), day)
 }
 
-test "its day is that instant's in the store's zone, by the rules of the time" {
+test "a line with `at` is on that instant's day in the store's zone, by the rules of the time" {
   (instant, day) = each(
     ("2026-12-28T02:59:59.9999999999Z", "2026-12-27"),
     ("2026-12-28t03:00:00z", "2026-12-28"),
@@ -106,7 +106,7 @@ expect day_at("2027-01-01T03:59:59Z", "America/Manaus") == "2026-12-31"
 expect day_at("2016-12-31T23:59:60Z", "UTC") == "2016-12-31"
 expect day_at("2016-12-31T20:59:60.5-03:00", "UTC") == "2016-12-31"
 
-test "a time has to exist, and have Z or an offset" {
+test "the time after `at` has to exist, and have Z or an offset" {
   instant = each(
     "2026-02-30T12:00:00Z",
     "2026-02-29T12:00:00Z",
@@ -140,7 +140,7 @@ test "a line's day is from 2000-01-01 to tomorrow, in the store's zone" {
   expect day_at(instant) fails Problem.bad_day
 }
 
-test "a time goes only before a count or a duration that's right" {
+test "`at` goes only before a count or a duration that's right" {
   at = "at 2027-01-05T02:30:00Z"
   expect parse_today("{at} {each("begin", "end")} signup pix") fails Problem.dated_operation
   expect parse_today("{at} count signup {"x".repeat(201)}") fails Problem.long_name

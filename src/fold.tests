@@ -83,7 +83,7 @@ test "a fold that's killed, loses power or meets a bad disk changes no figure" {
   })
 }
 
-test "nor do two such folds in a row" {
+test "two folds in a row that are killed, lose power or meet a bad disk change no figure" {
   with_writers(() => {
     before = report()
     simulate(() => {

@@ -23,8 +23,9 @@ test "making a store again doesn't start a lost total from zero" {
   })
 }
 
-// A fold leaves that folder empty, so a cleaner of old files may take it along with the total.
-test "nor does it if the writers' folder has gone too" {
+// A fold leaves the writers' folder empty, so a cleaner of old files may take it along with the
+// total.
+test "init doesn't start a lost total from zero if the writers' folder has gone too" {
   with_store(() => {
     record("count signup pix 7\n")
     fold()
@@ -144,7 +145,7 @@ test "whatever stops init, it can finish the store after any number of others ar
   })
 }
 
-test "of two that make a store at once with different settings, one is refused" {
+test "of two inits that make a store at once with different settings, one is refused" {
   scenarios.run(main.main, autostart: false, () => {
     check_concurrent("init s --max-labels 1 --bound 1s", "init s --max-labels 2 --bound 2s")
   })

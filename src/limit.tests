@@ -133,7 +133,7 @@ test "whatever stops limit, it happens wholly or not at all, and lasts once it h
   })
 }
 
-test "after a kill, a power cut or a bad disk, the store works, with the old limit or the new" {
+test "whatever stops limit, the store works, with the old limit or the new" {
   with_full_store(() => {
     writer = start_writer("")
     result = simulate(() => run_command("limit s 2"))
@@ -180,7 +180,7 @@ test "the limit is in doubt only if the disk fails at the last sync, and goes on
   })
 }
 
-test "if just the last sync fails, the old limit is put back for good" {
+test "if just the last sync of limit fails, the old limit is put back for good" {
   with_full_store(() => {
     result = simulate(
       replay: "error(Disk.sync_yielding, 3, failed(other))",

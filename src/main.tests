@@ -305,7 +305,9 @@ fn Turn.as_move(self) -> Move {
   }
 }
 
-test "they agree too while the limit of a busy step changes" (turns: Turns) with scenarios {
+test "reports agree with a plain list of events while the limit of a busy step changes" (
+  turns: Turns,
+) with scenarios {
   var opening: List<Turn> = [:limit(0)]
   for label in LabelName.all { opening.push(:begin(:first, label)) }
   opening.push(:limit(1))
@@ -350,7 +352,7 @@ fn outcome_of(store: Str, input: Str, sizes: [PieceSize]) -> (Text, Text, Text) 
   )
 }
 
-test "a report agrees with that list however the pipe cuts the input" (
+test "a report agrees with a plain list of events however the pipe cuts the input" (
   moves: Moves,
   sizes: List<PieceSize>,
 ) with scenarios {

@@ -96,7 +96,7 @@ test "an end closes its writer's oldest operation, however the pipe cuts the lin
   })
 }
 
-test "such an end doesn't close another writer's operation" {
+test "the end of an operation that began in overflow doesn't close another writer's" {
   with_operations_in_overflow(writer => {
     _other = start_writer("begin signup pix\nbegin signup ted\n")
     feed(writer, "end signup pix\nend signup pix\n")

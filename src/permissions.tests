@@ -118,7 +118,7 @@ test "a writer that's paused or killed at any step shuts nobody out, and lets no
   })
 }
 
-test "nor does one that loses power or meets a bad disk shut anybody out" {
+test "a writer that loses power or meets a bad disk shuts nobody out" {
   with_store_made_under(0o002, () => {
     record("count signup pix\n")
     set_umask(0o077)
@@ -231,7 +231,7 @@ test "whatever root runs, and wherever it's killed, the owner can still report, 
   })
 }
 
-test "nor does root's writer hold them up at any of its steps" {
+test "root's writer doesn't hold up the owner's reports or folds at any of its steps" {
   with_owners_store(each(0o027, 0o022), () => {
     operation = each(1..=max_file_operations)
     (writer, other) = sim.pause_at_file_operation(
@@ -246,7 +246,7 @@ test "nor does root's writer hold them up at any of its steps" {
   })
 }
 
-test "nor does one that loses power or meets a bad disk leave a file that isn't the owner's" {
+test "root's writer leaves only files that are the owner's, even after a power cut or a bad disk" {
   with_owners_store(0o027, () => {
     _ = simulate(() => run_command("record s", input: "count signup card 2\n"))
     for name in writers_files().filter(name => name.ends_with(".log")) {
@@ -285,7 +285,7 @@ test "a writer gives its file the owner and the group of the ranges, each if it 
   })
 }
 
-test "a writer records however Linux refuses it those, but not if the disk fails" {
+test "a writer records if Linux refuses its file an owner or a group, but not if the disk fails" {
   with_owners_store(0o022, () => {
     record("count signup pix\n")
     fold()

@@ -70,7 +70,7 @@ test "a running writer follows a limit that's raised" {
   })
 }
 
-test "it finds a new place that another writer has taken, though the step is full again" {
+test "a running writer finds a new place that another has taken, though the step is full again" {
   with_full_store(() => {
     writer = start_writer("count signup ted 8\n")
     set_limit(2)
@@ -108,7 +108,7 @@ test "a writer follows a limit that's raised between any two steps of its start"
   })
 }
 
-test "or between any two steps of its loading the labels again" {
+test "a writer follows a limit that's raised between any two steps of loading the labels again" {
   with_full_store(() => {
     writer = start_writer("")
     set_limit(1)
@@ -163,7 +163,7 @@ fn overwrite_labels(text: Str) {
   })
 }
 
-test "nor does it once they've been emptied in place" {
+test "a writer doesn't guess at the limit once the labels have been emptied in place" {
   with_full_store(() => {
     writer = start_writer("count signup card\n")
     overwrite_labels("")

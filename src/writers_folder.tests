@@ -53,7 +53,7 @@ test "whatever a store with figures has lost, init makes up none of its files" {
   })
 }
 
-test "without that folder, every command refuses a store that shows use, and changes nothing" {
+test "without its writers' folder, every command refuses a used store, and changes nothing" {
   (limit, is_folded) = (each(0, 1), each(false, true))
   line = each("", "count signup pix 5", "count signup pix 0", "time signup pix 1s", "begin a b")
   has_place = limit > 0 and line != ""
@@ -95,7 +95,7 @@ test "without that folder, every command refuses a store that shows use, and cha
 
 fn make_writers() { main_host().run_function(() => io.make_folders("s/writers")) }
 
-test "one sign of use is enough, whatever has become of the other" {
+test "one sign of use shows that the writers' folder is lost, whatever became of the other" {
   with_store(() => {
     record("count signup pix\n")
     fold()
@@ -108,7 +108,7 @@ test "one sign of use is enough, whatever has become of the other" {
   })
 }
 
-test "init makes no new folder, at whichever of its steps the old one goes" {
+test "init makes no new writers' folder, at whichever of its steps the old one goes" {
   with_store(() => {
     record("count signup pix 5\n")
     operation = each(1..=max_file_operations)
@@ -123,7 +123,7 @@ test "init makes no new folder, at whichever of its steps the old one goes" {
   })
 }
 
-test "nor does it if a bad disk keeps it from seeing the signs of use" {
+test "init makes no new writers' folder if a bad disk keeps it from seeing the signs of use" {
   limit = each(0, 1)
   with_store("--max-labels {limit}", () => {
     record("count signup pix 5\n")
@@ -152,7 +152,7 @@ test "a store that's finished and used as a report starts isn't said to have los
   })
 }
 
-test "a running writer changes nothing once that folder has gone, and exits with 3" {
+test "a running writer changes nothing once the writers' folder has gone, and exits with 3" {
   with_store(() => {
     writer = start_writer("count signup pix 5\n")
     move("s/writers", "aside")
@@ -191,7 +191,7 @@ test "init refuses a link in place of the writers' folder, and succeeds once tha
   })
 }
 
-test "it refuses a plain file there too, whether or not the store shows use" {
+test "init refuses a plain file in place of the writers' folder, even in an unused store" {
   (limit, lines) = each((100, "count signup pix 5\n"), (0, "count signup pix 5\n"), (100, ""))
   with_store("--max-labels {limit}", () => {
     record(lines)
@@ -281,7 +281,7 @@ test "init succeeds only if its user may list and enter the writers' folder" {
   })
 }
 
-test "nor does it succeed if its umask closes the folder that it makes" {
+test "init fails if its umask closes the writers' folder that it makes" {
   scenarios.run(main.main, autostart: false, () => {
     main_host().run_function(() => io.make_folders("s"))
     umask = each(0o177, 0o477, 0o777)
@@ -290,7 +290,7 @@ test "nor does it succeed if its umask closes the folder that it makes" {
   })
 }
 
-test "nor if something else takes that folder's name at any step before it's made" {
+test "init fails if something else takes the name writers at any step before it makes that folder" {
   scenarios.run(main.main, autostart: false, () => {
     main_host().run_function(() => io.make_folders("s"))
     main_host().run_function(() => io.make_folders("aside"))
