@@ -1,8 +1,7 @@
-import sim
 import tasks
 import server/scenarios { power_loss, read_file, run_command, write_file }
 import ./scenes {
-  feed, fold, has_sync_failed, max_file_operations, record, report, rows_of, set_clock, signups,
+  feed, fold, has_sync_failed, pause_at_each_step, record, report, rows_of, set_clock, signups,
   signups_in, start_writer, with_store, writers_files,
 }
 
@@ -112,11 +111,9 @@ test "whatever stops a fold of a dead writer's unsynced file, no later report is
 // The second fold forgets the names that the first one removed.
 test "a report is right if two whole folds come between any two of its steps" {
   with_writers(() => {
-    (options, operation) = (each("", "--by day"), each(1..=max_file_operations))
+    options = each("", "--by day")
     before = report(options)
-    (seen, folds) = sim.pause_at_file_operation(
-      operation,
-      1m,
+    (seen, _) = pause_at_each_step(
       () => report(options),
       _ => {
         fold()
@@ -125,45 +122,37 @@ test "a report is right if two whole folds come between any two of its steps" {
     )
 
     expect seen == before and signups() == 15
-    if operation == max_file_operations { expect folds is none }
   })
 }
 
 test "a report is right, without waiting, between any two steps of a fold" {
   with_writers(() => {
-    operation = each(1..=max_file_operations)
-    (_, seen) = sim.pause_at_file_operation(operation, 1m, fold, _ => {
+    _ = pause_at_each_step(fold, _ => {
       started = Clock.monotonic()
       expect signups() == 15 and report("--by day") == by_day
       expect Clock.monotonic() - started < 1s
     })
 
     expect signups() == 15
-    if operation == max_file_operations { expect seen is none }
   })
 }
 
 // Without turns, the first fold would save a total that lacks the file that the second one removed.
 test "a fold loses nothing if a writer and another fold come between any two of its steps" {
   with_writers(() => {
-    operation = each(1..=max_file_operations)
-    (_, other) = sim.pause_at_file_operation(operation, 5s, fold, _ => {
+    (_, other) = pause_at_each_step(fold, _ => {
       record("count signup pix 16\n")
       fold()
-    })
+    }, timeout: 5s)
 
     expect signups() == if other is none { 15 } else { 31 }
-    if operation == max_file_operations { expect other is none }
   })
 }
 
 test "a writer loses nothing if a fold comes between any two of its steps" {
   with_store(() => {
-    operation = each(1..=max_file_operations)
-    (_, folded) =
-      sim.pause_at_file_operation(operation, 1m, () => record("count signup pix\n"), _ => fold())
+    _ = pause_at_each_step(() => record("count signup pix\n"), _ => fold())
     expect signups() == 1
-    if operation == max_file_operations { expect folded is none }
   })
 }
 

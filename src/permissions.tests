@@ -6,7 +6,7 @@ import system
 import unix { FileControl }
 import server/scenarios { CommandResult, main_host, run_command, write_file }
 import ./main
-import ./scenes { fold, max_file_operations, record, set_limit, signups, writers_files }
+import ./scenes { fold, pause_at_each_step, record, set_limit, signups, writers_files }
 
 with scenarios
 
@@ -96,10 +96,8 @@ test "a writer that's paused or killed at any step shuts nobody out, and lets no
   with_store_made_under(0o007, () => {
     record("count signup pix\n")
     set_umask(each(0o000, 0o077))
-    (operation, is_killed) = (each(1..=max_file_operations), each(false, true))
-    (writer, other) = sim.pause_at_file_operation(
-      operation,
-      1m,
+    is_killed = each(false, true)
+    (writer, _) = pause_at_each_step(
       () => run_command("record s", input: "count signup card 2\n"),
       caller => {
         if is_killed { sim.kill(caller) }
@@ -114,7 +112,6 @@ test "a writer that's paused or killed at any step shuts nobody out, and lets no
 
     as_other_user(() => record("count login pix\n"))
     if not is_killed { expect writer == CommandResult {} and signups() == 3 }
-    if operation == max_file_operations { expect other is none }
   })
 }
 
@@ -218,31 +215,23 @@ test "whatever root runs, and wherever it's killed, the owner can still report, 
     as_person(owner, () => record("count signup pix\n"))
     set_umask(0o077)
     command = each("record s", "fold s", "limit s 5", "init s")
-    operation = each(1..=max_file_operations)
-    (_, other) = sim.pause_at_file_operation(
-      operation,
-      1m,
+    _ = pause_at_each_step(
       () => run_command(command, input: "count signup card 2\n"),
       caller => sim.kill(caller),
     )
     check_owner_can_work(if command == "record s" { [1, 3] } else { [1, 1] })
     as_person(owner, () => record("count login pix\n"))
-    if operation == max_file_operations { expect other is none }
   })
 }
 
 test "root's writer doesn't hold up the owner's reports or folds at any of its steps" {
   with_owners_store(each(0o027, 0o022), () => {
-    operation = each(1..=max_file_operations)
-    (writer, other) = sim.pause_at_file_operation(
-      operation,
-      1m,
+    (writer, _) = pause_at_each_step(
       () => run_command("record s", input: "count signup card 2\n"),
       _ => check_owner_can_work([0, 2]),
     )
     expect writer == CommandResult {}
     check_owner_can_work([2])
-    if operation == max_file_operations { expect other is none }
   })
 }
 

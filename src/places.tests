@@ -1,11 +1,10 @@
 import file_details
 import io
-import sim
 import tasks
 import server/scenarios { HostProcess, main_host, power_loss, remove_file, run_command, wait }
 import ./checksums
 import ./scenes {
-  feed, fold, has_limit, max_file_operations, record, report, set_limit, signups, start_writer,
+  feed, fold, has_limit, pause_at_each_step, record, report, set_limit, signups, start_writer,
   with_full_store, with_store,
 }
 
@@ -31,18 +30,15 @@ test "of the writers that race for the last place, one gets it" {
 
 test "a label keeps its place if another writer comes between any two of its writer's steps" {
   with_store("--max-labels 1", () => {
-    operation = each(1..=max_file_operations)
-    (_, other) = sim.pause_at_file_operation(
-      operation,
-      5s,
+    (_, other) = pause_at_each_step(
       () => record("count signup pix\n"),
       _ => record("count signup card\n"),
+      timeout: 5s,
     )
     if other is none { record("count signup card\n") }
     record("count signup pix\ncount signup card\n")
     rows = report()
     expect rows.size == 3 and rows[0] == "signup (all) 4 0" and rows[2] == "signup (overflow) 2 0"
-    if operation == max_file_operations { expect other is none }
   })
 }
 
@@ -98,13 +94,10 @@ test "a running writer follows a limit that's lowered, and then put back" {
 
 test "a writer follows a limit that's raised between any two steps of its start" {
   with_full_store(() => {
-    operation = each(1..=max_file_operations)
-    (writer, other) =
-      sim.pause_at_file_operation(operation, 1m, () => start_writer(""), _ => set_limit(2))
+    (writer, other) = pause_at_each_step(() => start_writer(""), _ => set_limit(2))
     if other is none { set_limit(2) }
     feed(writer, "count signup ted 8\n")
     expect report().has("signup ted 8 0")
-    if operation == max_file_operations { expect other is none }
   })
 }
 
@@ -112,17 +105,10 @@ test "a writer follows a limit that's raised between any two steps of loading th
   with_full_store(() => {
     writer = start_writer("")
     set_limit(1)
-    operation = each(1..=max_file_operations)
-    (_, other) = sim.pause_at_file_operation(
-      operation,
-      1m,
-      () => feed(writer, "count signup ted 8\n"),
-      _ => set_limit(2),
-    )
+    (_, other) = pause_at_each_step(() => feed(writer, "count signup ted 8\n"), _ => set_limit(2))
     if other is none { set_limit(2) }
     feed(writer, "count signup ted 16\n")
     expect report().any(row => row == "signup ted 16 0" or row == "signup ted 24 0")
-    if operation == max_file_operations { expect other is none }
   })
 }
 
@@ -257,29 +243,18 @@ fn record_without_waiting(lines: Str) {
 test "a writer that needs no new place doesn't wait for one that's taking a place" {
   with_store("--max-labels 1", () => {
     record("count signup pix\n")
-    operation = each(1..=max_file_operations)
-    (_, other) = sim.pause_at_file_operation(
-      operation,
-      1m,
+    (_, other) = pause_at_each_step(
       () => record("count login pix\n"),
       _ => record_without_waiting("count signup pix\ncount signup card\n"),
     )
     expect signups() == if other is none { 1 } else { 3 }
-    if operation == max_file_operations { expect other is none }
   })
 }
 
 test "a writer doesn't wait for a fold, even to take a place" {
   with_store(() => {
     record("count signup pix\n")
-    operation = each(1..=max_file_operations)
-    (_, other) = sim.pause_at_file_operation(
-      operation,
-      1m,
-      fold,
-      _ => record_without_waiting("count signup card\n"),
-    )
+    (_, other) = pause_at_each_step(fold, _ => record_without_waiting("count signup card\n"))
     expect signups() == if other is none { 1 } else { 2 }
-    if operation == max_file_operations { expect other is none }
   })
 }

@@ -1,14 +1,12 @@
 // Helpers for the tests that run the real main on a simulated machine.
 import io
+import sim
 import time
 import server/scenarios {
   CommandResult, HostProcess, main_host, move_clock, read_file, run_command, start_command, wait,
   write_file,
 }
 import ./main
-
-// More than any one command makes in these scenes.
-pub const max_file_operations = 90
 
 // Runs a scene on a machine that has an empty store in the folder s.
 pub fn with_store(settings: Str = "", scene: fn()) {
@@ -99,6 +97,25 @@ pub fn start_writer(lines: Str) -> HostProcess {
 pub fn feed(writer: HostProcess, lines: Str) {
   writer.type_text(lines)
   wait(1s)
+}
+
+// More than any one command makes in these scenes.
+const max_file_operations = 90
+
+// Runs the test once for each file operation of `first`. It's paused just before that one while
+// `second` runs, which gets the paused process, but for no longer than `timeout`. The second result
+// is none in the runs where `first` had ended by then.
+pub fn pause_at_each_step<A, B>(
+  first: concurrent fn() -> A,
+  second: concurrent fn(Int) -> B,
+  timeout: Duration = 1m,
+) -> (A, B?) {
+  operation = each(1..=max_file_operations)
+  results = sim.pause_at_file_operation(operation, timeout, first, second)
+
+  // Otherwise `first` has later steps that were never tried.
+  if operation == max_file_operations { expect results.1 is none }
+  results
 }
 
 pub fn writers_files() -> List<Text> { main_host().run_function(() => io.list_names("s/writers")) }

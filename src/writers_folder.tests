@@ -1,11 +1,10 @@
 import file_details
 import io
-import sim
 import server/scenarios { CommandResult, main_host, remove_file, run_command, write_file }
 import ./main
 import ./scenes {
-  feed, fold, lose, max_file_operations, move, record, report, signups, start_writer,
-  store_contents, with_store,
+  feed, fold, lose, move, pause_at_each_step, record, report, signups, start_writer, store_contents,
+  with_store,
 }
 
 with scenarios
@@ -111,15 +110,8 @@ test "one sign of use shows that the writers' folder is lost, whatever became of
 test "init makes no new writers' folder, at whichever of its steps the old one goes" {
   with_store(() => {
     record("count signup pix 5\n")
-    operation = each(1..=max_file_operations)
-    (_, moved) = sim.pause_at_file_operation(
-      operation,
-      1m,
-      () => run_command("init s"),
-      _ => move("s/writers", "aside"),
-    )
+    (_, moved) = pause_at_each_step(() => run_command("init s"), _ => move("s/writers", "aside"))
     if moved is not none { expect run_command("report s") == lost_writers }
-    if operation == max_file_operations { expect moved is none }
   })
 }
 
@@ -137,10 +129,7 @@ test "init makes no new writers' folder if a bad disk keeps it from seeing the s
 test "a store that's finished and used as a report starts isn't said to have lost anything" {
   with_store(() => {
     lose(["writers"])
-    operation = each(1..=max_file_operations)
-    (result, other) = sim.pause_at_file_operation(
-      operation,
-      1m,
+    (result, _) = pause_at_each_step(
       () => run_command("report s"),
       _ => {
         expect run_command("init s") == CommandResult {}
@@ -148,7 +137,6 @@ test "a store that's finished and used as a report starts isn't said to have los
       },
     )
     expect result.exit_code == 0 or result.stderr.contains("isn't a store")
-    if operation == max_file_operations { expect other is none }
   })
 }
 
@@ -295,10 +283,7 @@ test "init fails if something else takes the name writers at any step before it 
     main_host().run_function(() => io.make_folders("s"))
     main_host().run_function(() => io.make_folders("aside"))
     stand_in: StandIn = each(:link_out, :link_to_nothing, :file)
-    operation = each(1..=max_file_operations)
-    (result, is_taken) = sim.pause_at_file_operation(
-      operation,
-      1m,
+    (result, is_taken) = pause_at_each_step(
       () => run_command("init s"),
       _ => {
         is_free = not main_host().run_function(() => io.exists("s/writers"))
@@ -307,7 +292,6 @@ test "init fails if something else takes the name writers at any step before it 
       },
     )
     expect result.exit_code == if is_taken == true { 3 } else { 0 }
-    if operation == max_file_operations { expect is_taken is none }
   })
 }
 
