@@ -1,8 +1,9 @@
 import server/scenarios {
   CommandResult, check_concurrent, power_loss, read_file, remove_file, run_command, write_file,
 }
-import ./main
-import ./scenes { fold, lose, record, report, set_clock, signups, store_contents, with_store }
+import ./scenes {
+  fold, lose, record, report, set_clock, signups, store_contents, with_machine, with_store,
+}
 
 with scenarios
 
@@ -66,7 +67,7 @@ const begun_otherwise = CommandResult {
 }
 
 test "a store whose making was interrupted can be made again" {
-  scenarios.run(main.main, autostart: false, () => {
+  with_machine(() => {
     _ = simulate(() => run_command("init s"))
     expect run_command("init s") == CommandResult {}
     record("count signup pix\n")
@@ -75,7 +76,7 @@ test "a store whose making was interrupted can be made again" {
 }
 
 test "an init that's refused doesn't settle the zone of an unfinished store" {
-  scenarios.run(main.main, autostart: false, () => {
+  with_machine(() => {
     // These are what the Manaus command leaves if the disk fills as it saves the ranges.
     write_file("s/total", `582b7951 {"tally":{"amounts":[]},"folded":[]}` + "\n")
     write_file("s/labels", `7c80f633 {"limit":5,"by_step":{}}` + "\n")
@@ -123,7 +124,7 @@ test "whatever is left of an unused store, an init that's refused changes nothin
 
 test "whatever stops init, it can finish the store after any number of others are refused" {
   mine = "init s --zone America/Manaus --max-labels 7"
-  scenarios.run(main.main, autostart: false, () => {
+  with_machine(() => {
     _ = simulate(() => run_command(mine))
 
     // Otherwise the simulation may do this during the checks, and undo what that run hadn't synced.
@@ -146,7 +147,7 @@ test "whatever stops init, it can finish the store after any number of others ar
 }
 
 test "of two inits that make a store at once with different settings, one is refused" {
-  scenarios.run(main.main, autostart: false, () => {
+  with_machine(() => {
     check_concurrent("init s --max-labels 1 --bound 1s", "init s --max-labels 2 --bound 2s")
   })
 }

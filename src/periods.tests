@@ -1,7 +1,7 @@
 import server/scenarios { CommandResult, remove_file, run_command, wait }
-import ./main
 import ./scenes {
-  feed, fold, record, report, set_clock, signups, start_writer, with_older_store, with_store,
+  feed, fold, record, report, set_clock, signups, start_writer, with_machine, with_older_store,
+  with_store,
 }
 
 with scenarios
@@ -158,7 +158,7 @@ test "an operation gives today a period for just as long as it's under way" {
 }
 
 test "today and yesterday are the store's, whatever TZ says" {
-  scenarios.run(main.main, autostart: false, settings: ["TZ=Asia/Tokyo"], () => {
+  with_machine(["TZ=Asia/Tokyo"], () => {
     expect run_command("init s --zone America/Manaus") == CommandResult {}
     set_clock("2026-12-31T23:59:00-04:00")
     writer = start_writer("count signup pix\nbegin signup card\n")

@@ -5,8 +5,9 @@ import sim
 import system
 import unix { FileControl }
 import server/scenarios { CommandResult, main_host, run_command, write_file }
-import ./main
-import ./scenes { fold, pause_at_each_step, record, set_limit, signups, writers_files }
+import ./scenes {
+  fold, pause_at_each_step, record, set_limit, signups, with_machine, writers_files,
+}
 
 with scenarios
 
@@ -16,7 +17,7 @@ fn set_umask(umask: Int) {
 }
 
 fn with_store_made_under(umask: Int, scene: fn()) {
-  scenarios.run(main.main, autostart: false, () => {
+  with_machine(() => {
     set_umask(umask)
     expect run_command("init s") == CommandResult {}
     scene()

@@ -8,9 +8,14 @@ import server/scenarios {
 }
 import ./main
 
+// Runs a scene on a machine that has the program and no store. Each variable is "NAME=value".
+pub fn with_machine(variables: [Str] = [], scene: fn()) {
+  scenarios.run(main.main, autostart: false, settings: variables, scene)
+}
+
 // Runs a scene on a machine that has an empty store in the folder s.
 pub fn with_store(settings: Str = "", scene: fn()) {
-  scenarios.run(main.main, autostart: false, () => {
+  with_machine(() => {
     expect run_command("init s {settings}") == CommandResult {}
     scene()
   })

@@ -1,10 +1,9 @@
 import file_details
 import io
 import server/scenarios { CommandResult, main_host, remove_file, run_command, write_file }
-import ./main
 import ./scenes {
   feed, fold, lose, move, pause_at_each_step, record, report, signups, start_writer, store_contents,
-  with_store,
+  with_machine, with_store,
 }
 
 with scenarios
@@ -270,7 +269,7 @@ test "init succeeds only if its user may list and enter the writers' folder" {
 }
 
 test "init fails if its umask closes the writers' folder that it makes" {
-  scenarios.run(main.main, autostart: false, () => {
+  with_machine(() => {
     main_host().run_function(() => io.make_folders("s"))
     umask = each(0o177, 0o477, 0o777)
     main_host().edit_disk(disk => { disk.default_umask = umask })
@@ -279,7 +278,7 @@ test "init fails if its umask closes the writers' folder that it makes" {
 }
 
 test "init fails if something else takes the name writers at any step before it makes that folder" {
-  scenarios.run(main.main, autostart: false, () => {
+  with_machine(() => {
     main_host().run_function(() => io.make_folders("s"))
     main_host().run_function(() => io.make_folders("aside"))
     stand_in: StandIn = each(:link_out, :link_to_nothing, :file)
