@@ -6,7 +6,7 @@ import server/scenarios {
 import ./checksums
 import ./scenes {
   feed, fold, has_sync_failed, record, report, rows_of, set_clock, signups, signups_in,
-  start_writer, with_store, writers_files,
+  start_writer, with_store, with_stored_files, writers_files,
 }
 
 with scenarios
@@ -150,19 +150,19 @@ test "a line with a name of over 200 bytes is skipped, takes no place and isn't 
 test "a longer name that a store already has keeps its place and its figures" {
   long = "x".repeat(each(201, 100_000))
   (step, label) = each(("signup", long[..]), (long[..], "pix"))
-  with_store("--max-labels 1", () => {
-    // These are the files that an older version left, with 5 in the total and 2 not yet folded.
-    key = `{"step":"signup","label":{"named":"pix"},"measure":"count"}`
-    old_files = [
-      ("s", "labels", copy `{"limit":1,"by_step":{"signup":["pix"]}}`),
-      ("s", "total", `{"tally":{"amounts":[[KEY,"5"]]},"folded":[]}`.replace("KEY", key)),
-      ("s/writers", "00000000-0000-4000-8000-000000000000.log", batch_of(2)),
-    ]
-    for (folder, name, template) in old_files {
-      body = template.replace("signup", step).replace("pix", label)
-      write_file("{folder}/{name}", "{checksums.seal(name, body)}\n")
-    }
 
+  // These are the files that an older version left, with 5 in the total and 2 not yet folded.
+  key = `{"step":"signup","label":{"named":"pix"},"measure":"count"}`
+  templates: List<(Text, Text, Text)> = [
+    ("", "labels", `{"limit":1,"by_step":{"signup":["pix"]}}`),
+    ("", "total", `{"tally":{"amounts":[[KEY,"5"]]},"folded":[]}`.replace("KEY", key)),
+    ("writers/", "00000000-0000-4000-8000-000000000000.log", batch_of(2)),
+  ]
+  files = templates.map(((folder, name, template)) => {
+    (folder + name, checksums.seal(name, template.replace("signup", step).replace("pix", label)))
+  })
+
+  with_stored_files(files, () => {
     kept: List<Text> = ["{step} (all) 7 0", "{step} {label} 7 0"]
     expect report() == kept
 

@@ -21,6 +21,16 @@ pub fn with_store(settings: Str = "", scene: fn()) {
   })
 }
 
+// Runs a scene on 2027-01-07, in a store that has these files besides or in place of an empty
+// store's. Each is a path in the store, and its text without the last newline.
+pub fn with_stored_files(files: [(Text, Text)], scene: fn()) {
+  with_store(() => {
+    set_clock("2027-01-07T12:00:00Z")
+    for (path, text) in files { write_file("s/{path}", "{text}\n") }
+    scene()
+  })
+}
+
 // Leaves the store that the version before days made. Its total has 5 for signup pix, and a dead
 // writer's file has 2 more and a duration of 300ms.
 pub fn with_older_store(scene: fn()) {
@@ -38,11 +48,7 @@ pub fn with_older_store(scene: fn()) {
         + `{"took":{"up_to":1000000}}},"1"]]},"begun":{"amounts":[]},"ended":{"amounts":[]}}`,
     ),
   ]
-  with_store(() => {
-    set_clock("2027-01-07T12:00:00Z")
-    for (name, line) in files { write_file("s/{name}", "{line}\n") }
-    scene()
-  })
+  with_stored_files(files, scene)
 }
 
 // Leaves a store with a limit of 1 that the version before `limit` made. On 2027-01-04, signup has
@@ -66,11 +72,7 @@ pub fn with_full_store(scene: fn()) {
         + `"day":"2027-01-04"},"2"]]},"begun":{"amounts":[]},"ended":{"amounts":[]}}`,
     ),
   ]
-  with_store(() => {
-    set_clock("2027-01-07T12:00:00Z")
-    for (name, line) in files { write_file("s/{name}", "{line}\n") }
-    scene()
-  })
+  with_stored_files(files, scene)
 }
 
 // Sets the machine's clock to an RFC 3339 time, or just after, since it moves in whole

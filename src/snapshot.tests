@@ -1,5 +1,5 @@
 import server/scenarios { CommandResult, power_loss, remove_file, run_command, write_file }
-import ./scenes { feed, fold, record, report, signups, start_writer, with_store }
+import ./scenes { feed, fold, record, report, signups, start_writer, with_store, with_stored_files }
 
 with scenarios
 
@@ -48,6 +48,17 @@ test "a power cut keeps what a finished writer wrote, and what a report has show
 test "a total that's lost or damaged isn't taken for zero" {
   with_store(() => {
     if each(true, false) { remove_file("s/total") } else { write_file("s/total", "") }
+    result = run_command("report s")
+    expect result.exit_code == 3 and result.stdout == "" and result.stderr.contains("s/total")
+  })
+}
+
+test "a total with a changed digit fails a report, though it's still good JSON" {
+  // The checksum is that of a count of 5.
+  total = `b20cca5c {"tally":{"amounts":[[{"step":"signup","label":{"named":"pix"},`
+    + `"measure":"count","day":"2027-01-04"},"4"]]},`
+    + `"folded":["3f2b8c1e-6a4d-4e0f-9b7a-1c5d2e8f4a60.log"]}`
+  with_stored_files([("total", total)], () => {
     result = run_command("report s")
     expect result.exit_code == 3 and result.stdout == "" and result.stderr.contains("s/total")
   })

@@ -2,7 +2,8 @@
 import server/scenarios { CommandResult, read_file, read_file_bytes, run_command, write_file }
 import ./checksums
 import ./scenes {
-  feed, fold, record, report, rows_of, signups, start_writer, with_store, writers_files,
+  feed, fold, record, report, rows_of, signups, start_writer, with_store, with_stored_files,
+  writers_files,
 }
 
 with scenarios
@@ -179,10 +180,7 @@ fn with_killed_fold_and_damaged_line(scene: fn()) {
       ].join("\n"),
     ),
   ]
-  with_store(() => {
-    for (name, lines) in files { write_file("s/{name}", "{lines}\n") }
-    scene()
-  })
+  with_stored_files(files, scene)
 }
 
 test "a damaged line and a file that a killed fold left both count for nothing" {
@@ -211,22 +209,12 @@ test "a damaged line and a file that a killed fold left both count for nothing" 
   })
 }
 
-test "a total with a changed digit fails a report, though it's still good JSON" {
-  with_killed_fold_and_damaged_line(() => {
-    total = read_file("s/total") else panic("it was written")
-    write_file("s/total", total.replace(`"5"`, `"4"`))
-    result = run_command("report s")
-    expect result.exit_code == 3 and result.stdout == "" and result.stderr.contains("s/total")
-  })
-}
-
 test "a batch from the version that wrote out all that was under way still counts" {
   key = `{"step":"signup","label":{"named":"pix"},"measure":"count"}`
   batch =
     `{"added":{"amounts":[[KEY,"5"]]},"under_way":{"amounts":[[KEY,"1"]]}}`.replace("KEY", key)
-  with_store(() => {
-    name = "ef90bf5f-2779-4ea5-b1de-599a83c39bc3.log"
-    write_file("s/writers/{name}", "{checksums.seal(name, batch)}\n")
+  name = "ef90bf5f-2779-4ea5-b1de-599a83c39bc3.log"
+  with_stored_files([("writers/{name}", checksums.seal(name, batch))], () => {
     fold()
     expect report() == ["signup (all) 5 0", "signup pix 5 0"]
   })
