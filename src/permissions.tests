@@ -1,4 +1,4 @@
-// Checks that a store can be shared, whatever umask each of its users has.
+// Checks that a store can be shared, whoever its users are and whatever their umasks.
 import file_details
 import io
 import sim
@@ -50,12 +50,41 @@ fn store_files() -> List<Path> {
   paths
 }
 
-// The fake disk enforces only an owner's permissions, so this denies what the group may not read.
-fn as_other_user(scene: fn()) {
-  closed = store_files().filter(path => (mode_of(path) & 0o040) == 0).map(path => "{path}")
-  main_host().edit_disk(disk => { disk.denied = closed })
+data Person { user: Int, group: Int }
+
+const root = Person { user: 0, group: 0 }
+const owner = Person { user: 1000, group: 2000 }
+
+// Shares the group of a store that the machine's first user made, and owns nothing in it.
+const colleague = Person { user: 1001, group: 0 }
+
+fn Person.may_read(self, path: Path) -> Bool {
+  file = metadata_of(path)
+  bit = if file.user == @user { 0o400 } else if file.group == @group { 0o040 } else { 0o004 }
+  self == root or (file.mode & bit) != 0
+}
+
+// Runs a scene as this person. The fake disk enforces only an owner's permissions, so this denies
+// them every other file that Linux wouldn't let them read.
+fn as_person(person: Person, scene: fn()) {
+  closed = store_files().filter(path => not person.may_read(path)).map(path => "{path}")
+  earlier = log_in(Login { person, ignores_modes: person == root, denied: closed })
   scene()
-  main_host().edit_disk(disk => { disk.denied = [] })
+  _ = log_in(earlier)
+}
+
+data Login { person: Person, ignores_modes: Bool, denied: List<Text> }
+
+// The commands that start from now on have this login. Returns the one that it replaces.
+fn log_in(login: Login) -> Login {
+  main_host().edit_disk(disk => Login {
+    person: Person {
+      user: replace(edit disk.user, login.person.user),
+      group: replace(edit disk.group, login.person.group),
+    },
+    ignores_modes: replace(edit disk.ignores_modes, login.ignores_modes),
+    denied: replace(edit disk.denied, login.denied),
+  })
 }
 
 type Umask = Int where 0 <= it <= 0o777
@@ -103,7 +132,7 @@ test "a writer that's paused or killed at any step shuts nobody out, and lets no
       caller => {
         if is_killed { sim.kill(caller) }
         expect store_files().all(path => (mode_of(path) & ~0o660) == 0)
-        as_other_user(() => {
+        as_person(colleague, () => {
           seen = signups()
           fold()
           expect seen is 1 | 3 and signups() == seen
@@ -111,7 +140,7 @@ test "a writer that's paused or killed at any step shuts nobody out, and lets no
       },
     )
 
-    as_other_user(() => record("count login pix\n"))
+    as_person(colleague, () => record("count login pix\n"))
     if not is_killed { expect writer == CommandResult {} and signups() == 3 }
   })
 }
@@ -121,7 +150,7 @@ test "a writer that loses power or meets a bad disk shuts nobody out" {
     record("count signup pix\n")
     set_umask(0o077)
     _ = simulate(() => run_command("record s", input: "count signup card 2\n"))
-    as_other_user(() => {
+    as_person(colleague, () => {
       // A batch that was cut short is warned of, with exit code 1.
       for result in [run_command("report s"), run_command("fold s")] {
         expect result == CommandResult { stdout: result.stdout }
@@ -136,42 +165,13 @@ test "a writer's file that can't be read is never passed over" {
     record("count signup pix 2\n")
     path: Path = "s/writers/{writers_files()[0]}"
     main_host().run_function(() => file_details.chmod(path, 0o600))
-    as_other_user(() => {
+    as_person(colleague, () => {
       expect run_command(each("report s", "fold s"))
         == CommandResult { exit_code: 3, stderr: "counters: \"{path}\": access is denied\n" }
     })
 
     expect signups() == 2
   })
-}
-
-data Person { user: Int, group: Int }
-
-const root = Person { user: 0, group: 0 }
-const owner = Person { user: 1000, group: 2000 }
-
-// The commands that start from now on are this person's.
-fn log_in(person: Person) {
-  main_host().edit_disk(disk => {
-    (disk.user, disk.group) = (person.user, person.group)
-    disk.ignores_modes = person == root
-  })
-}
-
-fn Person.may_read(self, path: Path) -> Bool {
-  file = metadata_of(path)
-  bit = if file.user == @user { 0o400 } else if file.group == @group { 0o040 } else { 0o004 }
-  (file.mode & bit) != 0
-}
-
-// Runs a scene as this person, who's denied every file that Linux wouldn't let them read.
-fn as_person(person: Person, scene: fn()) {
-  closed = store_files().filter(path => not person.may_read(path)).map(path => "{path}")
-  log_in(person)
-  main_host().edit_disk(disk => { disk.denied = closed })
-  scene()
-  main_host().edit_disk(disk => { disk.denied = [] })
-  log_in(root)
 }
 
 // Leaves a store that `owner` made. The scene starts as root.
@@ -181,8 +181,7 @@ fn with_owners_store(umask: Int, scene: fn()) {
       main_host().run_function(() => file_details.chown(path, owner.user, owner.group))
     }
 
-    log_in(root)
-    scene()
+    as_person(root, scene)
   })
 }
 
@@ -202,7 +201,7 @@ fn owner_of(path: Path) -> Person {
   Person { user: file.user, group: file.group }
 }
 
-// The owner can do all that they could before, and sees one of these counts.
+// The owner can report and fold, and sees one of these counts both before the fold and after it.
 fn check_owner_can_work(counts: [Int]) {
   as_person(owner, () => {
     seen = signups()
@@ -220,7 +219,10 @@ test "whatever root runs, and wherever it's killed, the owner can still report, 
       () => run_command(command, input: "count signup card 2\n"),
       caller => sim.kill(caller),
     )
-    check_owner_can_work(if command == "record s" { [1, 3] } else { [1, 1] })
+
+    // Only a writer adds to the count, and it may have been killed before it did.
+    counts: List<Int> = if command == "record s" { [1, 3] } else { [1] }
+    check_owner_can_work(counts)
     as_person(owner, () => record("count login pix\n"))
   })
 }
