@@ -134,10 +134,11 @@ pub fn lose(names: [Str]) {
   for name in names { main_host().run_function(() => io.remove("s/{name}")) }
 }
 
-// Returns the name of everything in the folder s, and each file's text.
-pub fn store_contents() -> List<(Text, Text?)> {
-  main_host().run_function(() => io.walk("s", _ => true)).map(entry => {
-    (entry.name, if entry.stat.kind is :file { read_file("s/{entry.name}") } else { none })
+// Returns the path, kind, identity, size and time of everything in the store and beside it, and
+// each file's text. If two of these are equal, nothing changed in between.
+pub fn store_contents() -> List<(Text, io.Stat, Text?)> {
+  main_host().run_function(() => io.walk(".", _ => true)).map(entry => {
+    (entry.name, entry.stat, if entry.stat.kind is :file { read_file(entry.name) } else { none })
   })
 }
 

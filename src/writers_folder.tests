@@ -212,11 +212,6 @@ fn StandIn.put_in_place_of(self, name: Str) {
   }
 }
 
-// Returns the name, kind, identity, size and time of everything in the store and beside it.
-fn entries() -> List<(Text, io.Stat)> {
-  main_host().run_function(() => io.walk(".", _ => true)).map(entry => (entry.name, entry.stat))
-}
-
 fn do_other_commands_work() -> Bool {
   ["record s", "report s", "fold s", "limit s 100"].all(command => {
     run_command(command, input: "count login card\n").exit_code == 0
@@ -231,9 +226,9 @@ test "whatever stands in for a part of a store, init succeeds only if the other 
     move("s/{name}", "aside")
     each(StandIn.all).put_in_place_of(name)
 
-    before = entries()
+    before = store_contents()
     result = run_command("init s")
-    expect entries() == before
+    expect store_contents() == before
     expect result.exit_code == if do_other_commands_work() { 0 } else { 3 }
     if result.exit_code != 0 { expect result.stderr.contains("s/{name}") }
   })
@@ -245,14 +240,14 @@ test "however few of its files a store has, init says what the others do of a fa
     move("s/writers", "aside")
     each(StandIn.all.filter(it => it is not :folder)).put_in_place_of("writers")
 
-    before = entries()
+    before = store_contents()
     result = run_command("init s")
     expect result.exit_code == 3 and result.stderr.starts_with("counters: \"s/writers\": ")
     for command in ["record s", "report s", "fold s", "limit s 9"] {
       expect run_command(command) == result
     }
 
-    expect entries() == before
+    expect store_contents() == before
   })
 }
 
