@@ -6,7 +6,7 @@ import system
 import unix { FileControl }
 import server/scenarios { CommandResult, main_host, run_command, write_file }
 import ./scenes {
-  fold, pause_at_each_step, record, set_limit, signups, with_machine, writers_files,
+  damage_warning, fold, pause_at_each_step, record, set_limit, signups, with_machine, writers_files,
 }
 
 with scenarios
@@ -152,9 +152,10 @@ test "a writer that loses power or meets a bad disk shuts nobody out" {
     _ = simulate(() => run_command("record s", input: "count signup card 2\n"))
     as_person(colleague, () => {
       // A batch that was cut short is warned of, with exit code 1.
+      warnings = writers_files().map(name => damage_warning("s/writers/{name}"))
       for result in [run_command("report s"), run_command("fold s")] {
         expect result == CommandResult { stdout: result.stdout }
-          or (result.exit_code == 1 and result.stderr.contains("left out the damaged lines"))
+          or (result.exit_code == 1 and warnings.any(text => result.stderr.contains(text)))
       }
     })
   })

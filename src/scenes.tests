@@ -142,6 +142,8 @@ pub fn store_contents() -> List<(Text, io.Stat, Text?)> {
   })
 }
 
+pub fn damage_warning(path: Str) -> Text { "counters: left out the damaged lines of {path}\n" }
+
 // Returns the report's rows, without their padding or the heading.
 pub fn report(options: Str = "") -> List<Text> {
   result = run_command("report s {options}")

@@ -2,8 +2,8 @@
 import server/scenarios { CommandResult, read_file, read_file_bytes, run_command, write_file }
 import ./checksums
 import ./scenes {
-  feed, fold, record, report, rows_of, signups, start_writer, with_store, with_stored_files,
-  writers_files,
+  damage_warning, feed, fold, record, report, rows_of, signups, start_writer, with_store,
+  with_stored_files, writers_files,
 }
 
 with scenarios
@@ -30,7 +30,7 @@ test "a damaged batch is left out, with a warning" {
     path = rewrite_file(text => text.replace(`"7"`, `"9"`))
     result = run_command("report s")
     expect rows_of(result.stdout) == ["signup (all) 2 0", "signup pix 2 0"]
-    expect result.stderr == "counters: left out the damaged lines of {path}\n"
+    expect result.stderr == damage_warning(path)
     expect result.exit_code == 1
   })
 }
@@ -41,7 +41,7 @@ test "a finished writer's last batch isn't left out silently if its newline is d
     expect signups() == 500
     path = rewrite_file(text => text.replace("\n", "\u{b}"))
     result = run_command(each("report s", "fold s"))
-    expect result.stderr == "counters: left out the damaged lines of {path}\n"
+    expect result.stderr == damage_warning(path)
     expect result.exit_code == 1
   })
 }
@@ -81,7 +81,7 @@ test "a dead writer's file is warned of unless it's whole lines that the writer 
 
     // Nothing can tell a file that was cut between two lines from one that was never longer.
     looks_sound = written.starts_with(harmed) and (harmed.is_empty() or harmed.ends_with("\n"))
-    warning = "counters: left out the damaged lines of {path}\n"
+    warning = damage_warning(path)
     shown = run_command("report s")
     for result in [shown, run_command("fold s")] {
       expect (result.exit_code, result.stderr) == if looks_sound { (0, "") } else { (1, warning) }
@@ -112,7 +112,7 @@ fn with_damaged_file(scene: fn(Str, Str)) {
     expect writer.wait_for_exit(1s) == 0
     path = rewrite_file(text => text.replace(`"7"`, `"9"`))
     record("count signup pix 4\n")
-    scene(path, "counters: left out the damaged lines of {path}\n")
+    scene(path, damage_warning(path))
   })
 }
 
@@ -140,7 +140,7 @@ test "a fold warns of a living writer's damaged file too, and leaves it" {
   with_store(() => {
     _alive = start_writer("count signup pix 7\n")
     path = rewrite_file(text => text.replace(`"7"`, `"9"`))
-    warning = "counters: left out the damaged lines of {path}\n"
+    warning = damage_warning(path)
     expect run_command("fold s") == CommandResult { exit_code: 1, stderr: warning }
     expect writers_files().size == 1
   })
@@ -185,7 +185,7 @@ fn with_killed_fold_and_damaged_line(scene: fn()) {
 
 test "a damaged line and a file that a killed fold left both count for nothing" {
   with_killed_fold_and_damaged_line(() => {
-    warning = "counters: left out the damaged lines of s/{unfolded_log}\n"
+    warning = damage_warning("s/{unfolded_log}")
     expect run_command("report s") == CommandResult {
       exit_code: 1,
       stdout: """
