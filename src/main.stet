@@ -6,13 +6,11 @@ import ./fold
 import ./init
 import ./labels
 import ./limit
-import ./periods { Day, Unit, View }
 import ./places
 import ./ranges
 import ./record
 import ./recorder
 import ./report
-import ./snapshot
 import ./store
 import ./stored_files
 import ./writer_files
@@ -21,7 +19,7 @@ import ./writer_files
 type Command =
   | init(store: cli.File, Settings)          // make a store
   | record(store: cli.File)                  // record the lines on standard input, until it ends
-  | report(store: cli.File, Output)          // print the figures
+  | report(store: cli.File, report.Options)  // print the figures
   | fold(store: cli.File)                    // move dead writers' files into the permanent total
   | limit(store: cli.File, n: labels.Limit)  // set how many labels each step shows by name
 
@@ -32,16 +30,8 @@ data Settings {
   zone: calendar.ZoneName = calendar.default_zone,  // the time zone that days are in
 }
 
-data Output {
-  json: Bool,  // print JSON instead of tables
-  from: Day?,  // leave out the days before DAY, which is YYYY-MM-DD, today or yesterday
-  to: Day?,    // leave out the days after DAY
-  by: Unit?,   // split the report into periods
-}
-
 Command is cli.Cli
 Settings is cli.Cli { bounds as "--bound DURATION", zone as "--zone NAME" }
-Output is cli.Cli { from as "--from DAY", to as "--to DAY", by as "--by" }
 
 // Only a fold changes the total of a store, or removes anything from it. The two functions that
 // remove files each claim which ones they may.
@@ -95,52 +85,12 @@ fn run(command: Command) -> u8 {
       0
     }
     :record(folder) => if record.run(folder.path()) { 0 } else { exit_partial }
-    :report(folder, output) => print_report(folder.path(), output)
+    :report(folder, options) => exit_code_for(report.run(folder.path(), options))
     :fold(folder) => exit_code_for(fold.run(folder.path()))
     :limit(folder, max_labels) => {
       limit.run(folder.path(), max_labels)
       0
     }
-  }
-}
-
-fn print_report(path: Path, output: Output) -> u8 {
-  // A report arranges the sums that it has just read.
-  claim before View.split(_, tally, under_way) {
-    last snapshot.read returned seen
-      and identical(tally, seen.tally)
-      and identical(under_way, seen.under_way)
-  }
-
-  claim before report.by_period(sums) { last View.split returned split and identical(sums, split) }
-
-  view = view_of(path, output)
-  if view.from is some(from) and view.to is some(to) and from > to {
-    return cli.report(cli.invalid("counters", "--from is after --to"))
-  }
-
-  seen = snapshot.read(path)
-  shown = report.by_period(view.split(seen.tally, seen.under_way))
-  text = if output.json { report.to_json(shown, view.by) } else { report.to_text(shown, view.by) }
-  io.with_stdout(add => add(text))
-  writer_files.warn_of_damage(seen.damaged)
-  exit_code_for(seen.damaged)
-}
-
-fn view_of(path: Path, output: Output) -> View {
-  // Like the rest of a report, this changes nothing in the store.
-  claim never uses files except [files.read]
-
-  if output.from is none and output.to is none and output.by is none { return View {} }
-
-  opened = store.open_to_read(path)
-  store_zone = opened.zone_of(opened.load_ranges())
-  today = calendar.Calendar(store_zone, Clock.now()).today
-  View {
-    today,
-    from: output.from?.date_as_of(today),
-    to: output.to?.date_as_of(today),
-    by: output.by,
   }
 }
 
@@ -151,6 +101,7 @@ fn exit_code_for(damaged: [Text]) -> u8 {
 fn run_command_line() -> u8 {
   command = cli.read<Command>("counters") catch e { return cli.report(e) }
   run(command) catch e {
+    if e is cli.Error(wrong) { return cli.report(wrong) }
     Log.line("counters: {e}")
     exit_failed
   }

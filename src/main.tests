@@ -4,6 +4,7 @@ import time { Date }
 import unix
 import server/scenarios { HostProcess, move_clock, read_file, run_command, start_command, wait }
 import ./scenes { feed, rows_of, set_clock, start_writer, with_older_store, with_store }
+import ./periods
 
 type Script = first | second
 type StepName = login | signup
@@ -32,7 +33,7 @@ fn at_text(at: At?) -> Text {
 }
 
 // A report's options.
-data Question { from: DayNumber? = none, to: DayNumber? = none, by: Unit? = none }
+data Question { from: DayNumber? = none, to: DayNumber? = none, by: periods.Unit? = none }
 
 fn Question.options(self) -> Text {
   var text = ""
@@ -271,7 +272,7 @@ fn check_moves(take model: Model, moves: Moves, question: Question) {
     model.check_report(question)
   }
 
-  for unit in Unit.all { model.check_report(Question { by: unit }) }
+  for unit in periods.Unit.all { model.check_report(Question { by: unit }) }
 }
 
 test "every report agrees with a plain list of events" (
