@@ -1,8 +1,7 @@
 // Arranges a report's sums by period, step and label, and prints them.
 import json
-import time { Date }
 import unicode
-import ./periods { Sums, Unit }
+import ./periods { Period, Sums, View }
 import ./ranges { Range }
 import ./tally { Amount, Key, Label, Measure, Tally }
 
@@ -150,56 +149,102 @@ fn Step.rows(self) -> List<(Text, Figures)> {
   rows
 }
 
-// A report that isn't split has one period with no start, unless it has no rows.
-pub data Period { start: Date?, steps: Map<Text, Step> }
+pub data Section { period: Period, steps: Map<Text, Step> }
 
-// Returns the periods oldest first, after the undated one.
-pub fn by_period(periods: Map<Date?, Sums>) -> List<Period> {
-  claim is_permutation(result.map(period => period.start), periods.keys())
-  claim every period in result {
-    periods.get(period.start) is some(sums) and shows_exactly(period.steps, sums)
-  }
-
-  starts = periods.keys().sorted_by(start => start?.day_number() else Int.min_value())
-  starts.map(start => Period { start, steps: by_step(periods[start]) })
+spec fn shows_each(sections: [Section], periods: Map<Period, Sums>) -> Bool {
+  is_permutation(sections.map(section => section.period), periods.keys())
+    and every section in sections {
+      periods.get(section.period) is some(sums) and shows_exactly(section.steps, sums)
+    }
 }
 
-pub fn to_text(periods: [Period], by: Unit?) -> Text {
-  heading: List<Text> = if by is none { [] } else { ["PERIOD"] }
-  var counts: List<List<Text>> = [heading + ["STEP", "LABEL", "COUNT", "UNDER WAY"]]
-  var timings: List<List<Text>> = [heading + ["STEP", "LABEL", "TOOK", "TIMES"]]
-  for period in periods {
-    lead: List<Text> = if by is some(unit) { [unit.name_of(period.start)] } else { [] }
-    for name, step in period.steps {
-      for (label, figures) in step.rows() {
-        counts.push(lead + [name, label, "{figures.count}", "{figures.under_way}"])
-        for range in figures.ranges() {
-          timings.push(lead + [name, label, range.describe(), "{figures.timings[range]}"])
-        }
+// Returns the periods oldest first, after the undated one.
+fn by_period(periods: Map<Period, Sums>) -> List<Section> {
+  claim shows_each(result, periods)
+
+  in_order = periods.keys().sorted_by(period => match period {
+    :undated => Int.min_value()
+    :dated(_, start) => start.day_number()
+  })
+
+  in_order.map(period => Section { period, steps: by_step(periods[period]) })
+}
+
+pub type Report = whole(steps: Map<Text, Step>) | split(List<Section>)
+
+pub fn arrange(view: View, tally: Tally, under_way: Tally) -> Report {
+  // The rows have just the sums that the view asks for.
+  claim match view {
+    :plain => result is :whole(steps) and shows_exactly(steps, Sums.of_all_days(tally, under_way))
+    :whole(span) => result is :whole(steps) and shows_exactly(steps, span.sum(tally, under_way))
+    :split(span, unit) =>
+      result is :split(sections) and shows_each(sections, span.split(unit, tally, under_way))
+  }
+
+  match view {
+    :plain => :whole(by_step(Sums.of_all_days(tally, under_way)))
+    :whole(span) => :whole(by_step(span.sum(tally, under_way)))
+    :split(span, unit) => :split(by_period(span.split(unit, tally, under_way)))
+  }
+}
+
+pub fn Report.to_text(self) -> Text {
+  match self {
+    :whole(steps) => {
+      var tables = Tables([])
+      tables.add_rows([], steps)
+      tables.to_text()
+    }
+    :split(sections) => {
+      var tables = Tables(["PERIOD"])
+      for section in sections { tables.add_rows([section.period.title()], section.steps) }
+      tables.to_text()
+    }
+  }
+}
+
+// A report's two tables, with their headings. `lead` names the columns that come before the step's.
+type Tables { lead: List<Text>, counts: List<List<Text>>, timings: List<List<Text>> }
+
+fn Tables.new(lead: List<Text>) -> Tables {
+  Tables {
+    lead,
+    counts: [lead + ["STEP", "LABEL", "COUNT", "UNDER WAY"]],
+    timings: [lead + ["STEP", "LABEL", "TOOK", "TIMES"]],
+  }
+}
+
+fn Tables.add_rows(edit self, lead: List<Text>, steps: Map<Text, Step>) {
+  for name, step in steps {
+    for (label, figures) in step.rows() {
+      @counts.push(lead + [name, label, "{figures.count}", "{figures.under_way}"])
+      for range in figures.ranges() {
+        @timings.push(lead + [name, label, range.describe(), "{figures.timings[range]}"])
       }
     }
   }
+}
 
-  left = heading.map(_ => unicode.Align.left)
-  text = unicode.format_table(counts, left + [:left, :left, :right, :right])
-  if timings.size == 1 { return text }
-  "{text}\n{unicode.format_table(timings, left + [:left, :left, :left, :right])}"
+fn Tables.to_text(self) -> Text {
+  left = @lead.map(_ => unicode.Align.left)
+  text = unicode.format_table(@counts, left + [:left, :left, :right, :right])
+  if @timings.size == 1 { return text }
+  "{text}\n{unicode.format_table(@timings, left + [:left, :left, :left, :right])}"
 }
 
 // Amounts are written with `raw`, since the library would put an i128 in quotes.
-pub fn to_json(periods: [Period], by: Unit?) -> Text {
-  object = if by is some(unit) {
-    json.object().raw_list("periods", periods.map(period => period_json(period, unit)))
-  } else {
-    json.object().raw_list("steps", periods.flat_map(period => period.steps.map(step_json)))
+pub fn Report.to_json(self) -> Text {
+  object = match self {
+    :whole(steps) => json.object().raw_list("steps", steps.map(step_json))
+    :split(sections) => json.object().raw_list("periods", sections.map(section_json))
   }
 
   "{object.finish()}\n"
 }
 
-fn period_json(period: Period, unit: Unit) -> Text {
-  object = json.object().text("period", unit.name_of(period.start))
-  object.raw_list("steps", period.steps.map(step_json)).finish()
+fn section_json(section: Section) -> Text {
+  object = json.object().text("period", section.period.title())
+  object.raw_list("steps", section.steps.map(step_json)).finish()
 }
 
 fn step_json(name: Text, step: Step) -> Text {

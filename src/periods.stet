@@ -53,23 +53,36 @@ fn Unit.start_of(self, date: Date) -> Date {
   }
 }
 
-pub fn Unit.name_of(self, start: Date?) -> Text {
-  date = start else return "(undated)"
+pub type Period = undated | dated(unit: Unit, start: Date)
+
+fn Unit.period_of(self, day: Date?) -> Period {
+  // What's undated is a period by itself.
+  claim match day {
+    some(date) => result == :dated(self, @start_of(date))
+    none => result is :undated
+  }
+
+  date = day else return :undated
+  :dated(self, @start_of(date))
+}
+
+pub fn Period.title(self) -> Text {
   match self {
-    :day | :week => "{date}"
-    :month => "{date.year_month()}"
+    :undated => "(undated)"
+    :dated(:day | :week, start) => "{start}"
+    :dated(:month, start) => "{start.year_month()}"
   }
 }
 
-// What a report asks for. A plain one has none of these, since it doesn't read the store's zone.
-pub data View { today: Date? = none, from: Date? = none, to: Date? = none, by: Unit? = none }
+// The days that a report asks for, with either end open if it's missing, and the day that it's on.
+pub data Span { from: Date?, to: Date?, today: Date }
 
-// The figures of a period's days added together, under keys that have no day.
-pub type Sums { pub readonly tally: Tally = Tally(), pub readonly under_way: Tally = Tally() }
-  claim every key, _ in @tally.amounts { key.day is none }
-  claim every key, _ in @under_way.amounts { key.day is none }
+pub type View =
+  | plain              // every figure, for which neither the clock nor the store's zone is needed
+  | whole(Span)        // the figures of some days, added together
+  | split(Span, Unit)  // those of each period by itself
 
-fn View.keeps(self, day: Date?) -> Bool {
+fn Span.keeps(self, day: Date?) -> Bool {
   // Both ends are included, and either leaves out what's undated.
   claim result
     == ((if @from is some(from) { day is some(kept) and from <= kept })
@@ -79,17 +92,10 @@ fn View.keeps(self, day: Date?) -> Bool {
   (@from else date) <= date <= (@to else date)
 }
 
-fn View.period_of(self, day: Date?) -> Date? {
-  // What's undated is a period by itself, and so is everything if the report isn't split.
-  claim result
-    == if @by is some(unit) and day is some(date) { some(unit.start_of(date)) } else { none }
-
-  (try @by).start_of(try day)
-}
-
-spec fn View.shows_in(self, start: Date?, day: Date?) -> Bool {
-  @keeps(day) and @period_of(day) == start
-}
+// The figures of some days added together, under keys that have no day.
+pub type Sums { pub readonly tally: Tally = Tally(), pub readonly under_way: Tally = Tally() }
+  claim every key, _ in @tally.amounts { key.day is none }
+  claim every key, _ in @under_way.amounts { key.day is none }
 
 type Entry = MapEntry<Key, Amount>
 
@@ -100,50 +106,124 @@ spec fn share(entry: Entry, key: Key) -> Int {
 
 spec fn on_all_days(entries: [Entry], key: Key) -> Int { entries.sum(entry => share(entry, key)) }
 
-spec fn View.in_period(self, start: Date?, entries: [Entry], key: Key) -> Int {
-  entries.sum(entry => if @shows_in(start, entry.key.day) { share(entry, key) } else { 0 })
+// Returns the sums for a plain report.
+pub fn Sums.of_all_days(tally: Tally, under_way: Tally) -> Sums {
+  claim every key: Key {
+    result.tally.get(key) == on_all_days(tally.amounts.entry_list(), key)
+  }
+
+  claim every key: Key {
+    result.under_way.get(key) == on_all_days(under_way.amounts.entry_list(), key)
+  }
+
+  Sums { tally: without_days(tally), under_way: without_days(under_way) }
 }
 
-spec fn amount_in(periods: Map<Date?, Sums>, start: Date?, key: Key) -> Int {
-  periods.get(start)?.tally.get(key) else 0
+fn without_days(tally: Tally) -> Tally {
+  claim every key: Key {
+    result.get(key) == on_all_days(tally.amounts.entry_list(), key)
+  }
+
+  claim every key, _ in result.amounts { key.day is none }
+
+  var sum = Tally()
+  spec entries = tally.amounts.entry_list()
+  spec var done = 0
+  for dated, amount in tally.amounts {
+    invariant done == entries.size - _rest.size()
+    invariant every key: Key { sum.get(key) == on_all_days(entries[..done], key) }
+    invariant every key, _ in sum.amounts { key.day is none }
+
+    sum.add(Key { ..dated, day: none }, amount)
+    spec done += 1
+  }
+
+  sum
 }
 
-spec fn under_way_in(periods: Map<Date?, Sums>, start: Date?, key: Key) -> Int {
-  periods.get(start)?.under_way.get(key) else 0
+spec fn Span.on_kept_days(self, entries: [Entry], key: Key) -> Int {
+  entries.sum(entry => if @keeps(entry.key.day) { share(entry, key) } else { 0 })
 }
 
-spec fn in_all(periods: Map<Date?, Sums>, key: Key) -> Int {
-  periods.values().sum(sums => sums.tally.get(key))
-}
-
-// Returns the periods that have any rows, by their first days.
-pub fn View.split(self, tally: Tally, under_way: Tally) -> Map<Date?, Sums> {
-  // A period has just the amounts of those of its days that were asked for.
-  claim every start: Date?, key: Key {
-    amount_in(result, start, key) == @in_period(start, tally.amounts.entry_list(), key)
+pub fn Span.sum(self, tally: Tally, under_way: Tally) -> Sums {
+  // It has just the amounts of the days that were asked for.
+  claim every key: Key {
+    result.tally.get(key) == @on_kept_days(tally.amounts.entry_list(), key)
   }
 
   // Operations under way belong to today, whenever they began.
-  claim every start: Date?, key: Key {
-    under_way_in(result, start, key)
-      == if @shows_in(start, @today) { on_all_days(under_way.amounts.entry_list(), key) } else { 0 }
+  claim every key: Key {
+    result.under_way.get(key)
+      == if @keeps(@today) { on_all_days(under_way.amounts.entry_list(), key) } else { 0 }
   }
 
-  // However a whole report is split, nothing is lost or counted twice.
+  var sum = Tally()
+  spec entries = tally.amounts.entry_list()
+  spec var done = 0
+  for dated, amount in tally.amounts {
+    invariant done == entries.size - _rest.size()
+    invariant every key: Key { sum.get(key) == @on_kept_days(entries[..done], key) }
+    invariant every key, _ in sum.amounts { key.day is none }
+
+    if @keeps(dated.day) { sum.add(Key { ..dated, day: none }, amount) }
+    spec done += 1
+  }
+
+  Sums { tally: sum, under_way: if @keeps(@today) { without_days(under_way) } else { Tally() } }
+}
+
+spec fn Span.shows_in(self, unit: Unit, period: Period, day: Date?) -> Bool {
+  @keeps(day) and unit.period_of(day) == period
+}
+
+spec fn Span.in_period(self, unit: Unit, period: Period, entries: [Entry], key: Key) -> Int {
+  entries.sum(entry => if @shows_in(unit, period, entry.key.day) { share(entry, key) } else { 0 })
+}
+
+spec fn amount_in(periods: Map<Period, Sums>, period: Period, key: Key) -> Int {
+  periods.get(period)?.tally.get(key) else 0
+}
+
+spec fn under_way_in(periods: Map<Period, Sums>, period: Period, key: Key) -> Int {
+  periods.get(period)?.under_way.get(key) else 0
+}
+
+spec fn in_all(periods: Map<Period, Sums>, key: Key) -> Int {
+  periods.values().sum(sums => sums.tally.get(key))
+}
+
+// Returns the periods that have any rows.
+pub fn Span.split(self, unit: Unit, tally: Tally, under_way: Tally) -> Map<Period, Sums> {
+  // A period has just the amounts of those of its days that were asked for.
+  claim every period: Period, key: Key {
+    amount_in(result, period, key) == @in_period(unit, period, tally.amounts.entry_list(), key)
+  }
+
+  // Operations under way belong to today, whenever they began.
+  claim every period: Period, key: Key {
+    under_way_in(result, period, key)
+      == if @shows_in(unit, period, @today) {
+        on_all_days(under_way.amounts.entry_list(), key)
+      } else {
+        0
+      }
+  }
+
+  // However all the days are split, nothing is lost or counted twice.
   claim if @from is none and @to is none {
     every key: Key {
       in_all(result, key) == on_all_days(tally.amounts.entry_list(), key)
     }
   }
 
-  var periods = Map<Date?, Sums>()
+  var periods = Map<Period, Sums>()
   spec entries = tally.amounts.entry_list()
   spec var done = 0
   for dated, amount in tally.amounts {
     invariant done == entries.size - _rest.size()
-    invariant every start: Date?, key: Key {
-      amount_in(periods, start, key) == @in_period(start, entries[..done], key)
-        and under_way_in(periods, start, key) == 0
+    invariant every period: Period, key: Key {
+      amount_in(periods, period, key) == @in_period(unit, period, entries[..done], key)
+        and under_way_in(periods, period, key) == 0
     }
 
     invariant if @from is none and @to is none {
@@ -151,23 +231,26 @@ pub fn View.split(self, tally: Tally, under_way: Tally) -> Map<Date?, Sums> {
     }
 
     if @keeps(dated.day) {
-      add_amount(edit periods, @period_of(dated.day), Key { ..dated, day: none }, amount)
+      add_amount(edit periods, unit.period_of(dated.day), Key { ..dated, day: none }, amount)
     }
 
     spec done += 1
   }
 
-  if @keeps(@today) { add_under_way(edit periods, @period_of(@today), under_way) }
+  if @keeps(@today) and not under_way.amounts.is_empty() {
+    set_under_way(edit periods, unit.period_of(@today), under_way)
+  }
+
   periods
 }
 
-fn add_amount(edit periods: Map<Date?, Sums>, start: Date?, key: Key, amount: Amount) {
+fn add_amount(edit periods: Map<Period, Sums>, target: Period, key: Key, amount: Amount) {
   require key.day is none
 
-  claim every period: Date?, other: Key {
+  claim every period: Period, other: Key {
     amount_in(periods, period, other)
         == amount_in(old periods, period, other)
-          + (if period == start and other == key { amount } else { 0 })
+          + (if period == target and other == key { amount } else { 0 })
       and under_way_in(periods, period, other) == under_way_in(old periods, period, other)
   }
 
@@ -175,30 +258,21 @@ fn add_amount(edit periods: Map<Date?, Sums>, start: Date?, key: Key, amount: Am
     in_all(periods, other) == in_all(old periods, other) + if other == key { amount } else { 0 }
   }
 
-  periods.get_or_insert(start, Sums {}).tally.add(key, amount)
+  periods.get_or_insert(target, Sums {}).tally.add(key, amount)
 }
 
-fn add_under_way(edit periods: Map<Date?, Sums>, start: Date?, under_way: Tally) {
-  claim every period: Date?, key: Key {
+fn set_under_way(edit periods: Map<Period, Sums>, target: Period, under_way: Tally) {
+  claim every period: Period, key: Key {
     amount_in(periods, period, key) == amount_in(old periods, period, key)
       and under_way_in(periods, period, key)
-        == under_way_in(old periods, period, key)
-          + if period == start { on_all_days(under_way.amounts.entry_list(), key) } else { 0 }
+        == if period == target {
+          on_all_days(under_way.amounts.entry_list(), key)
+        } else {
+          under_way_in(old periods, period, key)
+        }
   }
 
   claim every key: Key { in_all(periods, key) == in_all(old periods, key) }
 
-  entries = under_way.amounts.entry_list()
-  for done, entry in entries {
-    invariant every period: Date?, key: Key {
-      amount_in(periods, period, key) == amount_in(old periods, period, key)
-        and under_way_in(periods, period, key)
-          == under_way_in(old periods, period, key)
-            + if period == start { on_all_days(entries[..done], key) } else { 0 }
-    }
-
-    invariant every key: Key { in_all(periods, key) == in_all(old periods, key) }
-
-    periods.get_or_insert(start, Sums {}).under_way.add(Key { ..entry.key, day: none }, entry.value)
-  }
+  periods.get_or_insert(target, Sums {}).under_way = without_days(under_way)
 }

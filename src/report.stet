@@ -3,7 +3,7 @@ import cli
 import io
 import ./calendar
 import ./layout
-import ./periods { Day, Unit, View }
+import ./periods { Day, Span, Unit, View }
 import ./snapshot
 import ./store
 import ./writer_files
@@ -20,22 +20,16 @@ pub Options is cli.Cli { from as "--from DAY", to as "--to DAY", by as "--by" }
 // Warns of the files that have damaged lines, and returns their paths.
 pub fn run(path: Path, options: Options) -> List<Text> {
   // A report arranges the sums that it has just read.
-  claim before View.split(_, tally, under_way) {
+  claim before layout.arrange(_, tally, under_way) {
     last snapshot.read returned seen
       and identical(tally, seen.tally)
       and identical(under_way, seen.under_way)
   }
 
-  claim before layout.by_period(sums) { last View.split returned split and identical(sums, split) }
-
   view = view_of(path, options)
-  if view.from is some(from) and view.to is some(to) and from > to {
-    fail cli.invalid("counters", "--from is after --to")
-  }
-
   seen = snapshot.read(path)
-  shown = layout.by_period(view.split(seen.tally, seen.under_way))
-  text = if options.json { layout.to_json(shown, view.by) } else { layout.to_text(shown, view.by) }
+  shown = layout.arrange(view, seen.tally, seen.under_way)
+  text = if options.json { shown.to_json() } else { shown.to_text() }
   io.with_stdout(add => add(text))
   writer_files.warn_of_damage(seen.damaged)
   seen.damaged
@@ -45,15 +39,15 @@ fn view_of(path: Path, options: Options) -> View {
   // Like the rest of a report, this changes nothing in the store.
   claim never uses files except [files.read]
 
-  if options.from is none and options.to is none and options.by is none { return View {} }
+  if options.from is none and options.to is none and options.by is none { return :plain }
 
   opened = store.open_to_read(path)
   store_zone = opened.zone_of(opened.load_ranges())
   today = calendar.Calendar(store_zone, Clock.now()).today
-  View {
-    today,
-    from: options.from?.date_as_of(today),
-    to: options.to?.date_as_of(today),
-    by: options.by,
+  span = Span { from: options.from?.date_as_of(today), to: options.to?.date_as_of(today), today }
+  if span.from is some(from) and span.to is some(to) and from > to {
+    fail cli.invalid("counters", "--from is after --to")
   }
+
+  if options.by is some(unit) { :split(span, unit) } else { :whole(span) }
 }
