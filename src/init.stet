@@ -3,8 +3,8 @@
 // The total comes first, and the writers' folder last. Once that folder is there, a missing file
 // has been lost, and an empty one in its place would hide that.
 import io
+import ./fixed_settings { FixedSettings }
 import ./labels { Labels, Limit }
-import ./ranges { Ranges }
 import ./store { labels_name, ranges_name, total_name, writers_name }
 import ./stored_files { load, load_if_present, save }
 import ./total { Total }
@@ -24,7 +24,7 @@ pub Refusal is Shown {
 }
 
 // It leaves a whole store as it is.
-pub fn run(path: Path, max_labels: Limit, ranges: Ranges) {
+pub fn run(path: Path, max_labels: Limit, fixed: FixedSettings) {
   // It replaces no file, and puts none in place of one that a whole store has lost.
   claim before io.Folder.save(_, name, _, _, _) {
     io.Folder.exists(_, name) returned false and io.Folder.exists(_, "writers") returned false
@@ -65,13 +65,13 @@ pub fn run(path: Path, max_labels: Limit, ranges: Ranges) {
   // Each way syncs the folder, since a run that was killed may have left a name that isn't synced.
   if writers_folder.open_if_made(folder) is some(writers) {
     writers_folder.check_can_enter(writers)
-    check_finished(folder, max_labels, ranges)
+    check_finished(folder, max_labels, fixed)
     folder.sync()
   } else {
     if is_new(folder) {
-      save_all(folder, max_labels, ranges)
+      save_all(folder, max_labels, fixed)
     } else {
-      save_missing(folder, max_labels, ranges)
+      save_missing(folder, max_labels, fixed)
     }
 
     folder.sync()
@@ -83,11 +83,11 @@ pub fn run(path: Path, max_labels: Limit, ranges: Ranges) {
 
 // Fails unless the store has all its files, and these settings. A fault in any file is reported
 // ahead of a difference in the settings.
-fn check_finished(folder: io.Folder, max_labels: Limit, ranges: Ranges) {
+fn check_finished(folder: io.Folder, max_labels: Limit, fixed: FixedSettings) {
   _ = load<Total>(folder, total_name)
   saved_labels = load<Labels>(folder, labels_name)
-  saved_ranges = load<Ranges>(folder, ranges_name)
-  if saved_labels.limit != max_labels or saved_ranges != ranges {
+  saved_fixed = load<FixedSettings>(folder, ranges_name)
+  if saved_labels.limit != max_labels or saved_fixed != fixed {
     fail Refusal.other_settings(folder.name)
   }
 }
@@ -96,22 +96,22 @@ fn is_new(folder: io.Folder) -> Bool {
   [total_name, labels_name, ranges_name, writers_name].all(name => not folder.exists(name))
 }
 
-fn save_all(folder: io.Folder, max_labels: Limit, ranges: Ranges) {
+fn save_all(folder: io.Folder, max_labels: Limit, fixed: FixedSettings) {
   save(folder, total_name, Total())
   save(folder, labels_name, Labels(max_labels))
-  save(folder, ranges_name, ranges)
+  save(folder, ranges_name, fixed)
 }
 
 // Saves what an interrupted run didn't, but only after checking all that it did.
-fn save_missing(folder: io.Folder, max_labels: Limit, ranges: Ranges) {
+fn save_missing(folder: io.Folder, max_labels: Limit, fixed: FixedSettings) {
   _ = load<Total>(folder, total_name)
   saved_labels = load_if_present<Labels>(folder, labels_name)
-  saved_ranges = load_if_present<Ranges>(folder, ranges_name)
+  saved_fixed = load_if_present<FixedSettings>(folder, ranges_name)
   if (saved_labels is some(labels) and labels.limit != max_labels)
-      or (saved_ranges is not none and saved_ranges != ranges) {
+      or (saved_fixed is not none and saved_fixed != fixed) {
     fail Refusal.begun_otherwise(folder.name)
   }
 
   if saved_labels is none { save(folder, labels_name, Labels(max_labels)) }
-  if saved_ranges is none { save(folder, ranges_name, ranges) }
+  if saved_fixed is none { save(folder, ranges_name, fixed) }
 }

@@ -2,6 +2,7 @@ import cli
 import io
 import sockets
 import ./calendar
+import ./fixed_settings { FixedSettings }
 import ./fold
 import ./init
 import ./labels
@@ -81,7 +82,8 @@ fn run(command: Command) -> u8 {
   match command {
     :init(folder, settings) => {
       bounds = if settings.bounds.is_empty() { ranges.default_bounds } else { settings.bounds }
-      init.run(folder.path(), settings.max_labels, ranges.Ranges(bounds, settings.zone))
+      fixed = FixedSettings(ranges.Ranges(bounds), settings.zone)
+      init.run(folder.path(), settings.max_labels, fixed)
       0
     }
     :record(folder) => if record.run(folder.path()) { 0 } else { exit_partial }

@@ -1,8 +1,5 @@
-// The ranges that durations are counted in, and the zone whose days divide the figures. All of a
-// store's writers use the same ones.
-import json { Json }
+// The ranges that durations are counted in.
 import time
-import ./calendar { default_zone }
 
 pub type Elapsed = Duration where it >= 0s, "can't be negative"
 
@@ -10,14 +7,7 @@ pub type Elapsed = Duration where it >= 0s, "can't be negative"
 pub data Range { above: Int?, up_to: Int? }
 
 // `bounds` are the points, in microseconds, where one range ends and the next begins.
-pub type Ranges { pub readonly bounds: List<Int>, pub readonly zone: Text = default_zone }
-  where bounds.is_sorted()
-
-// The default zone is left out, so that an older version's writers can go on using such a store.
-pub Ranges is Json {
-  is_saved = true
-  omits_defaults = true
-}
+pub data Ranges { bounds: List<Int> } where bounds.is_sorted()
 
 pub const default_bounds: List<Elapsed> = [
   10ms,
@@ -33,14 +23,14 @@ pub const default_bounds: List<Elapsed> = [
   30s,
 ]
 
-pub fn Ranges.new(bounds: [Elapsed], zone: Str = default_zone) -> Ranges {
+pub fn Ranges.new(bounds: [Elapsed]) -> Ranges {
   claim every point: Int {
     result.bounds.has(point) == any bound in bounds { bound.micros() == point }
   }
 
   var micros = bounds.map(bound => bound.micros()).sorted()
   micros.dedup()
-  Ranges { bounds: micros, zone }
+  Ranges { bounds: micros }
 }
 
 pub spec fn Range.holds(self, micros: Int) -> Bool {

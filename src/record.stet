@@ -31,10 +31,9 @@ pub fn run(path: Path) -> Bool {
 
   opened = store.open_to_edit(path)
   known = KnownLabels.load(opened)
-  recorder = Recorder(opened.load_ranges())
-  store_zone = opened.zone_of(recorder.ranges)
+  (ranges, store_zone) = opened.load_ranges_and_zone()
   writer = Writer.start(opened.writers, Permissions.of_store(opened))
-  var session = Session { store: opened, known, writer, recorder }
+  var session = Session { store: opened, known, writer, recorder: Recorder(ranges) }
   var unfinished = List<u8>()
   while io.read_stdin_chunk() is some(chunk) {
     (lines, rest) = chunk.cut_last('\n')

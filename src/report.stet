@@ -41,8 +41,7 @@ fn view_of(path: Path, options: Options) -> View {
 
   if options.from is none and options.to is none and options.by is none { return :plain }
 
-  opened = store.open_to_read(path)
-  store_zone = opened.zone_of(opened.load_ranges())
+  (_, store_zone) = store.open_to_read(path).load_ranges_and_zone()
   today = calendar.Calendar(store_zone, Clock.now()).today
   span = Span { from: options.from?.date_as_of(today), to: options.to?.date_as_of(today), today }
   if span.from is some(from) and span.to is some(to) and from > to {

@@ -1,8 +1,9 @@
-// A store is a folder that holds the permanent total, the labels, the timing ranges and a folder of
-// writers' files.
+// Opens a store, and loads its parts. It's a folder that holds the permanent total, the labels, the
+// fixed settings and a folder of writers' files.
 import io
 import tzdata
 import zone { Zone }
+import ./fixed_settings { FixedSettings }
 import ./labels { Labels }
 import ./ranges { Ranges }
 import ./stored_files { Unreadable, load, save }
@@ -59,12 +60,14 @@ pub fn Store.save_total(self, total: Total) {
   save(@folder, total_name, total)
 }
 
-pub fn Store.load_ranges(self) -> Ranges { load<Ranges>(@folder, ranges_name) }
+pub fn Store.load_ranges_and_zone(self) -> (Ranges, Zone) {
+  fixed = load<FixedSettings>(@folder, ranges_name)
 
-// Returns the rules of the zone that the ranges name. A newer version may know more zones.
-pub fn Store.zone_of(self, ranges: Ranges) -> Zone {
-  tzdata.load(ranges.zone)
+  // A newer version may know more zones.
+  store_zone = tzdata.load(fixed.zone)
     else fail Unreadable { file: @folder.name_of(ranges_name), reason: "its time zone is unknown" }
+
+  (fixed.ranges(), store_zone)
 }
 
 pub fn Store.load_labels(self) -> Labels {
