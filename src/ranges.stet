@@ -45,14 +45,7 @@ pub spec fn Ranges.has(self, range: Range) -> Bool {
 }
 
 pub fn Ranges.range_of(self, elapsed: Duration) -> Range {
-  claim result.holds(elapsed.micros())
-
-  // It runs from one bound to the next, so ranges don't overlap.
-  claim if result.above is some(low) { @bounds.has(low) }
-  claim if result.up_to is some(high) { @bounds.has(high) }
-  claim every bound in @bounds { not result.holds(bound) or result.up_to == bound }
-
-  // It's the only one of the store's ranges that the duration lies in.
+  // It's one of the store's ranges, and the only one that the duration lies in.
   claim every range: Range {
     (@has(range) and range.holds(elapsed.micros())) == (range == result)
   }
